@@ -1,0 +1,22 @@
+# Notes
+
+## Open questions about the spec
+
+- **Does a conversion keep the foot or the last?** Two scales may allow different toe room, so it
+  can't keep both. It keeps the foot: 8 on one scale becomes what that same foot takes on the other.
+- **What happens past a scale's smallest or largest size?** The spec doesn't say. An end size reaches
+  half of its own run's interval outward, that point included. Past there the foot is off the scale,
+  and gets no size.
+- **What if a table has two labels for one girth,** as when two ranges share an end? No width is
+  named, and the reason lists the labels.
+
+## Rules that must always hold
+
+1. Nothing is ever rounded: a third of an inch, taken three times, is exactly an inch.
+2. I'm only given a size that the scale offers, and no size on offer is nearer to my foot.
+3. If my foot is exactly midway between two sizes, I'm shown both. Otherwise I'm never told it's a tie.
+4. A foot that's well outside a scale isn't given its smallest or largest size.
+5. I'm only told a width that the table gives for my size and girth. Otherwise I still get my size,
+   and the reason why there's no width.
+6. A converted size is for the same foot as the size that I gave.
+7. A line of my scales file that can't be understood is pointed out, and never skipped or guessed at.
