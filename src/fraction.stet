@@ -1,0 +1,115 @@
+// Exact fractions of any size.
+import big { Integer }
+
+// It's kept in lowest terms, so `==` compares values.
+pub type Fraction { pub readonly numerator: Integer, pub readonly denominator: Integer }
+  claim @denominator.value() > 0
+
+pub spec fn Fraction.top(self) -> Int { @numerator.value() }
+pub spec fn Fraction.bottom(self) -> Int { @denominator.value() }
+
+// Whether the fraction is exactly `top / bottom`.
+pub spec fn Fraction.is_ratio(self, top: Int, bottom: Int) -> Bool {
+  @top() * bottom == top * @bottom()
+}
+
+// Divides by a number that's known to go in exactly. The library's gcd is only tested, so that is
+// checked here.
+fn without_factor(number: Integer, factor: Integer) -> Integer {
+  claim result.value() * factor.value() == number.value()
+
+  division = number.div_rem_floor(factor) else panic("a common factor isn't 0")
+  if not division.remainder.is_zero() { panic("a common factor leaves no remainder") }
+  division.quotient
+}
+
+// Returns none unless the denominator is above 0.
+pub fn Fraction.of(numerator: Integer, denominator: Integer) -> Fraction? {
+  claim (result is none) == (denominator.value() <= 0)
+  claim if result is some(made) { made.is_ratio(numerator.value(), denominator.value()) }
+
+  if denominator.compare(Integer.from_int(0)) <= 0 { return none }
+  lowest_terms(numerator, denominator)
+}
+
+fn lowest_terms(numerator: Integer, denominator: Integer) -> Fraction {
+  proved require denominator.value() > 0
+  claim result.is_ratio(numerator.value(), denominator.value())
+
+  factor = numerator.magnitude.gcd(denominator.magnitude).to_integer()
+  Fraction {
+    numerator: without_factor(numerator, factor),
+    denominator: without_factor(denominator, factor),
+  }
+}
+
+pub fn Fraction.whole(number: Integer) -> Fraction {
+  claim result.top() == number.value() and result.bottom() == 1
+
+  Fraction { numerator: number, denominator: Integer.from_int(1) }
+}
+
+pub fn Fraction.new(numerator: Int, denominator: Int = 1) -> Fraction {
+  require denominator > 0
+  claim result.is_ratio(numerator, denominator)
+
+  lowest_terms(Integer.from_int(numerator), Integer.from_int(denominator))
+}
+
+pub fn Fraction.plus(self, other: Fraction) -> Fraction {
+  claim result.is_ratio(
+    @top() * other.bottom() + other.top() * @bottom(),
+    @bottom() * other.bottom(),
+  )
+
+  lowest_terms(
+    @numerator.mul(other.denominator).add(other.numerator.mul(@denominator)),
+    @denominator.mul(other.denominator),
+  )
+}
+
+pub fn Fraction.minus(self, other: Fraction) -> Fraction {
+  claim result.is_ratio(
+    @top() * other.bottom() - other.top() * @bottom(),
+    @bottom() * other.bottom(),
+  )
+
+  lowest_terms(
+    @numerator.mul(other.denominator).sub(other.numerator.mul(@denominator)),
+    @denominator.mul(other.denominator),
+  )
+}
+
+pub fn Fraction.times(self, other: Fraction) -> Fraction {
+  claim result.is_ratio(@top() * other.top(), @bottom() * other.bottom())
+
+  lowest_terms(@numerator.mul(other.numerator), @denominator.mul(other.denominator))
+}
+
+pub fn Fraction.over(self, divisor: Fraction) -> Fraction {
+  require divisor.is_positive()
+  claim result.is_ratio(@top() * divisor.bottom(), @bottom() * divisor.top())
+
+  lowest_terms(@numerator.mul(divisor.denominator), @denominator.mul(divisor.numerator))
+}
+
+// Returns the largest whole number that isn't above this one.
+pub fn Fraction.floor(self) -> Integer {
+  claim result.value() * @bottom() <= @top() < (result.value() + 1) * @bottom()
+
+  division = @numerator.div_rem_floor(@denominator) else panic("a denominator isn't 0")
+  division.quotient
+}
+
+// Returns -1, 0 or 1, as this is less than, equal to or greater than `other`.
+pub fn Fraction.compare(self, other: Fraction) -> Int {
+  claim (result < 0) == (@top() * other.bottom() < other.top() * @bottom())
+  claim (result > 0) == (@top() * other.bottom() > other.top() * @bottom())
+
+  @numerator.mul(other.denominator).compare(other.numerator.mul(@denominator))
+}
+
+pub fn Fraction.is_below(self, other: Fraction) -> Bool { @compare(other) < 0 }
+pub fn Fraction.is_at_most(self, other: Fraction) -> Bool { @compare(other) <= 0 }
+pub fn Fraction.is_positive(self) -> Bool { @numerator.compare(Integer.from_int(0)) > 0 }
+pub fn Fraction.is_negative(self) -> Bool { @numerator.negative }
