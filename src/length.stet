@@ -1,0 +1,43 @@
+// Lengths, and the units that they're written in.
+import ./fraction { Fraction }
+import ./numbers
+
+// An inch is exactly 25.4 mm, by definition.
+pub table Unit | symbol: Str | tenths_of_mm: Int {
+  millimeter   | "mm"        | 10
+  centimeter   | "cm"        | 100
+  inch         | "in"        | 254
+}
+
+pub fn Unit.from_symbol(symbol: Str) -> Unit? {
+  Unit.all.first_where(unit => unit.symbol == symbol)
+}
+
+fn Unit.mm(self) -> Fraction { Fraction(@tenths_of_mm, 10) }
+
+// Returns the unit that the text ends with, if any, and the text before that.
+pub fn split_unit(text: Str) -> (Str, Unit?) {
+  trimmed = text.trim()
+  for unit in Unit.all {
+    if trimmed.strip_suffix(unit.symbol) is some(amount) { return (amount, unit) }
+  }
+
+  (trimmed, none)
+}
+
+// Every length is kept in millimeters, so that units can't be mixed up.
+pub data Length { mm: Fraction }
+
+pub fn Length.new(amount: Fraction, unit: Unit) -> Length { Length { mm: amount.times(unit.mm()) } }
+
+// Reads a length such as "26.5cm" or "10 1/3 in". A bare number needs a `default_unit`.
+pub fn Length.parse(text: Str, default_unit: Unit? = none) -> Length? {
+  (amount, unit) = split_unit(text)
+  Length(try numbers.parse(amount), try (unit else default_unit))
+}
+
+pub fn Length.text_in(self, unit: Unit) -> Text {
+  amount = @mm.over(unit.mm())
+  number = if unit is :inch { numbers.mixed(amount) } else { numbers.decimal_or_mixed(amount) }
+  "{number} {unit.symbol}"
+}
