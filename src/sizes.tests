@@ -1,0 +1,70 @@
+fn run(first: Fraction, last: Fraction, interval: Fraction) -> Run {
+  Run.of(first, last, interval) else panic("the test's run is valid")
+}
+
+// Half sizes from 3 to 12, and then whole sizes to 15.
+fn fit(exact: Fraction) -> Fit {
+  halves = run(Fraction(3), Fraction(12), Fraction(1, 2))
+  Sizes { runs: [halves, run(Fraction(13), Fraction(15), Fraction(1))] }.fit(exact)
+}
+
+expect Run.of(Fraction(3), Fraction(25, 2), Fraction(1)) is none
+expect Run.of(Fraction(3), Fraction(2), Fraction(1)) is none
+expect Run.of(Fraction(3), Fraction(3), Fraction(0)) is none
+
+test "only the exact midpoint is a tie" {
+  hair = Fraction(1, Int.max_value())
+  expect fit(Fraction(33, 4)) == :tie(Fraction(8), Fraction(17, 2))
+  expect fit(Fraction(33, 4).minus(hair)) == :size(Fraction(8))
+  expect fit(Fraction(33, 4).plus(hair)) == :size(Fraction(17, 2))
+}
+
+test "a half size is a size where it's offered, and a tie where it isn't" {
+  expect fit(Fraction(23, 2)) == :size(Fraction(23, 2))
+  expect fit(Fraction(25, 2)) == :tie(Fraction(12), Fraction(13))
+}
+
+test "an end size reaches half an interval outward, and no further" {
+  expect fit(Fraction(275, 100)) == :size(Fraction(3))
+  expect fit(Fraction(274, 100)) == :too_short(Fraction(3))
+  expect fit(Fraction(1550, 100)) == :size(Fraction(15))
+  expect fit(Fraction(1551, 100)) == :too_long(Fraction(15))
+}
+
+test "a run may have more sizes than could be listed" {
+  sizes = Sizes { runs: [run(Fraction(0), Fraction(Int.max_value()), Fraction(1, 1_000_000))] }
+  expect sizes.fit(Fraction(1, 3)) == :size(Fraction(333_333, 1_000_000))
+}
+
+// The model counts in twelfths of a size, and looks at every size on offer.
+type Small = Int where 0 <= it <= 8
+data ModelRun { first: Small, interval: Small, extra_sizes: Small } where interval > 0
+
+fn twelfths(count: Int) -> Fraction { Fraction(count, 12) }
+
+test "matches a search of every size" (one: ModelRun, others: List<ModelRun>) {
+  var runs = List<Run>(), offered = List<Int>(), lowest = 1000, highest = -1000
+  for model in [one] + others.first_items(2) {
+    first = model.first * 6
+    interval = model.interval * 2
+    last = first + model.extra_sizes * interval
+    runs.push(run(twelfths(first), twelfths(last), twelfths(interval)))
+    for size in first..=last by interval { offered.push_unique(size) }
+    lowest = min(lowest, first - interval / 2)
+    highest = max(highest, last + interval / 2)
+  }
+
+  sizes = Sizes { runs }
+  for exact in lowest - 2..=highest + 2 {
+    least = offered.map(size => (size - exact).abs()).min() else panic("there are sizes")
+    nearest = offered.filter(size => (size - exact).abs() == least).sorted().map(twelfths)
+    expected: Fit = match nearest {
+      [smaller, larger] => :tie(smaller, larger)
+      [size] if exact < lowest => :too_short(size)
+      [size] if exact > highest => :too_long(size)
+      else => :size(nearest[0])
+    }
+
+    expect sizes.fit(twelfths(exact)) == expected
+  }
+}
