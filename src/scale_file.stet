@@ -1,0 +1,145 @@
+// Reads the user's file of scales. README.md describes its layout.
+import unicode
+import ./fraction { Fraction }
+import ./length { Length, Unit, split_unit }
+import ./numbers
+import ./scale { Scale }
+import ./sections { Entry, Mistake, Section }
+import ./sizes { Run, Sizes }
+import ./widths { Band, Span }
+
+const required_keys: List<Text> = ["unit", "start", "step", "toe room", "sizes"]
+
+fn mistake(entry: Entry, message: Str) -> Mistake { Mistake { line: entry.line, message } }
+
+fn read_number(entry: Entry, text: Str) -> Fraction {
+  numbers.parse(text)
+    else fail mistake(entry, "expected a number such as 8, 8.5 or 8 1/2, but found '{text.trim()}'")
+}
+
+fn read_length(entry: Entry, text: Str, unit: Unit) -> Length {
+  length = Length.parse(text, unit)
+    else fail mistake(entry, "expected a length such as 8 1/3 or 15 mm, but found '{text.trim()}'")
+
+  if length.mm.is_negative() { fail mistake(entry, "a length can't be negative") }
+  length
+}
+
+// Returns the two ends of "3 to 12". A single value is both ends.
+fn range_ends(text: Str) -> (Str, Str) {
+  (low, high) = text.cut_text(" to ")
+  (low, high else low)
+}
+
+fn ordered_span(entry: Entry, low: Fraction, high: Fraction) -> Span {
+  if high.is_below(low) { fail mistake(entry, "a range has to go from low to high") }
+  Span { low, high }
+}
+
+fn read_size_span(entry: Entry, text: Str) -> Span {
+  (low, high) = range_ends(text)
+  ordered_span(entry, read_number(entry, low), read_number(entry, high))
+}
+
+// In "230 to 240 mm", the unit is meant for both ends, and so it is in "230 mm to 240".
+fn read_girth_span(entry: Entry, text: Str, scale_unit: Unit) -> Span {
+  (low, high) = range_ends(text)
+  unit = split_unit(high).1 else split_unit(low).1 else scale_unit
+  ordered_span(entry, read_length(entry, low, unit).mm, read_length(entry, high, unit).mm)
+}
+
+// Reads "size 0 at 8 1/3".
+fn read_start(entry: Entry, unit: Unit) -> (Fraction, Length) {
+  some((size, some(last))) = entry.value.strip_prefix("size ")?.cut_text(" at ")
+    else fail mistake(entry, "expected a size and the length of its last, as in 'size 0 at 8 1/3'")
+
+  (read_number(entry, size), read_length(entry, last, unit))
+}
+
+fn read_step(entry: Entry, unit: Unit) -> Length {
+  step = read_length(entry, entry.value, unit)
+  if not step.mm.is_positive() { fail mistake(entry, "the step has to be above 0") }
+  step
+}
+
+// Reads "3 to 12 by 1/2", "13 to 15" or "16".
+fn read_run(entry: Entry, text: Str) -> Run {
+  (range, written_interval) = text.cut_text(" by ")
+  span = read_size_span(entry, range)
+  interval = read_number(entry, written_interval else "1")
+  Run.of(span.low, span.high, interval) else {
+    (first, last) = (numbers.mixed(span.low), numbers.mixed(span.high))
+    fail mistake(entry, "counting from {first} by {numbers.mixed(interval)} doesn't land on {last}")
+  }
+}
+
+fn read_sizes(entry: Entry) -> Sizes {
+  Sizes { runs: entry.value.split_text(";").map(text => read_run(entry, text)) }
+}
+
+// Reads a row such as "widths 8 = E: 230 to 239; F: 240 to 249".
+fn read_bands(entry: Entry, written_sizes: Str, unit: Unit) -> List<Band> {
+  size_span = read_size_span(entry, written_sizes)
+  entry.value.split_text(";").map(cell => {
+    if cell.cut(':') is (label, some(girths)) and not label.is_blank() {
+      Band {
+        sizes: size_span,
+        girths_mm: read_girth_span(entry, girths, unit),
+        label: label.trim(),
+      }
+    } else {
+      fail mistake(entry, "expected a label and its girths, as in 'E: 230 to 239'")
+    }
+  })
+}
+
+fn only_entry(section: Section, key: Str) -> Entry {
+  match section.entries.filter(entry => entry.key == key) {
+    [] => fail Mistake { line: section.line, message: "{section.name} has no '{key}' line" }
+    [entry] => entry
+    [_, repeat, ..] => fail mistake(repeat, "{section.name} already has a '{key}' line")
+  }
+}
+
+fn check_keys(section: Section) {
+  for entry in section.entries {
+    if not required_keys.has(entry.key) and not entry.key.starts_with("widths ") {
+      expected = required_keys.join(", ")
+      fail mistake(entry, "unknown key '{entry.key}': expected {expected} or widths SIZE")
+    }
+  }
+}
+
+fn read_scale(section: Section) -> Scale {
+  check_keys(section)
+  unit_entry = only_entry(section, "unit")
+  unit = Unit.from_symbol(unit_entry.value)
+    else fail mistake(unit_entry, "the unit has to be mm, cm or in")
+
+  (start_size, start_last) = read_start(only_entry(section, "start"), unit)
+  step = read_step(only_entry(section, "step"), unit)
+  room_entry = only_entry(section, "toe room")
+  toe_room = read_length(room_entry, room_entry.value, unit)
+  offered = read_sizes(only_entry(section, "sizes"))
+
+  var bands = List<Band>()
+  for entry in section.entries {
+    if entry.key.strip_prefix("widths ") is some(row) { bands.append(read_bands(entry, row, unit)) }
+  }
+
+  Scale { name: section.name, unit, start_size, start_last, step, toe_room, sizes: offered, bands }
+}
+
+// Returns the scales in the file's order, or fails with a Mistake.
+pub fn parse(text: Str) -> List<Scale> {
+  var scales = List<Scale>(), names = Set<Text>()
+  for section in sections.parse(text) {
+    if not names.add(unicode.name_key(section.name)) {
+      fail Mistake { line: section.line, message: "there's already a scale named {section.name}" }
+    }
+
+    scales.push(read_scale(section))
+  }
+
+  scales
+}
