@@ -1,0 +1,50 @@
+// Lays out the results.
+import unicode
+import ./fraction { Fraction }
+import ./length { Length }
+import ./numbers { mixed }
+import ./scale { Scale }
+import ./widths
+
+pub data Foot { length: Length, girth: Length? }
+
+fn width_text(scale: Scale, size: Fraction, girth: Length?) -> Text {
+  match widths.look_up(scale.bands, size, girth) {
+    :named(label) => label
+    :no_table => "none: this scale has no width table"
+    :size_not_in_table => "none: the table has no row for size {mixed(size)}"
+    :no_girth => "none: no girth was given"
+    :too_narrow => "none: the girth is below every width in size {mixed(size)}"
+    :too_wide => "none: the girth is above every width in size {mixed(size)}"
+    :between_widths => "none: the girth falls in a gap between widths in size {mixed(size)}"
+    :ambiguous(labels) => "none: the table gives {labels.join(" and ")} for this girth"
+  }
+}
+
+// A tie takes two rows, since each of its sizes has a width of its own.
+fn rows_for(scale: Scale, foot: Foot) -> List<List<Text>> {
+  cells: List<(Text, Text)> = match scale.fit(foot.length) {
+    :size(size) => [(mixed(size), width_text(scale, size, foot.girth))]
+    :tie(smaller, larger) => [
+      ("{mixed(smaller)} (tie)", width_text(scale, smaller, foot.girth)),
+      ("{mixed(larger)} (tie)", width_text(scale, larger, foot.girth)),
+    ]
+    :too_short(smallest) => [("too short: sizes start at {mixed(smallest)}", "none: no size fits")]
+    :too_long(largest) => [("too long: sizes end at {mixed(largest)}", "none: no size fits")]
+  }
+
+  exact = mixed(scale.exact_size(foot.length))
+  cells.map(((size, width)) => [scale.name, size, exact, width])
+}
+
+fn length_text(length: Length) -> Text { "{length.text_in(:millimeter)} ({length.text_in(:inch)})" }
+
+// Describes the foot, and gives its size on each scale.
+pub fn sizes_for(scales: [Scale], foot: Foot) -> Text {
+  var heading = "Foot length: {length_text(foot.length)}\n"
+  if foot.girth is some(girth) { heading.add("Girth: {length_text(girth)}\n") }
+
+  var rows: List<List<Text>> = [["Scale", "Size", "Exact size", "Width"]]
+  for scale in scales { rows.append(rows_for(scale, foot)) }
+  "{heading}\n{unicode.format_table(rows, [])}"
+}

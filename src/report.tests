@@ -1,0 +1,55 @@
+import ./scale_file
+
+// A size here is the foot's length in centimeters.
+const chart = """
+  [A]
+  unit = cm
+  start = size 0 at 1
+  step = 1
+  toe room = 1
+  sizes = 20 to 30 by 1/2
+  widths 25 = E: 22 to 23; F: 23 to 24; G: 25 to 26
+  widths 25 1/2 = E: 23 to 24
+  """
+
+fn mm(amount: Int) -> Length { Length { mm: Fraction(amount) } }
+
+// Returns the rows below the header, with a bar between cells.
+fn rows(length: Length, girth: Length? = none) -> List<Text> {
+  scale = scale_file.parse(chart)[0]
+  rows_for(scale, Foot { length, girth }).map(cells => cells.join("|"))
+}
+
+expect rows(mm(251), mm(235)) == ["A|25|25 1/10|F"]
+
+test "each size of a tie gets its own width" {
+  expect rows(Length { mm: Fraction(505, 2) }, mm(235))
+    == ["A|25 (tie)|25 1/4|F", "A|25 1/2 (tie)|25 1/4|E"]
+}
+
+test "without a width, the size is still given, and so is the reason" {
+  expect rows(mm(250)) == ["A|25|25|none: no girth was given"]
+  expect rows(mm(260), mm(235)) == ["A|26|26|none: the table has no row for size 26"]
+  expect rows(mm(250), mm(219)) == ["A|25|25|none: the girth is below every width in size 25"]
+  expect rows(mm(250), mm(261)) == ["A|25|25|none: the girth is above every width in size 25"]
+  expect rows(mm(250), mm(230)) == ["A|25|25|none: the table gives E and F for this girth"]
+  expect rows(mm(250), mm(245))
+    == ["A|25|25|none: the girth falls in a gap between widths in size 25"]
+}
+
+test "a foot that's off the scale gets no size" {
+  expect rows(mm(100)) == ["A|too short: sizes start at 20|10|none: no size fits"]
+  expect rows(mm(400)) == ["A|too long: sizes end at 30|40|none: no size fits"]
+}
+
+test "the whole report" {
+  expected = """
+    Foot length: 254 mm (10 in)
+    Girth: 235 mm (9 32/127 in)
+
+    Scale  Size    Exact size  Width
+    A      25 1/2  25 2/5      E
+
+    """
+  expect sizes_for(scale_file.parse(chart), Foot { length: mm(254), girth: mm(235) }) == expected
+}
