@@ -1,7 +1,9 @@
 import cli
 import io
 import system
+import unicode
 import ./length { Length }
+import ./numbers
 import ./report { Foot }
 import ./scale { Scale }
 import ./scale_file
@@ -16,6 +18,7 @@ data Options {
 
 type Command =
   | foot(length: Text)  // print the size on each scale for a length such as 26.5cm or "10 1/3 in"
+  | convert(size: Text, from: Text, to: Text?)  // convert a size to one scale, or to all the others
 
 Options is cli.Cli {
   scales as "-s --scales FILE", girth as "-g --girth GIRTH", command as "COMMAND"
@@ -51,12 +54,52 @@ fn read_measurement(what: Str, text: Str) -> Length {
   length
 }
 
+fn find_scale(scales: [Scale], name: Str) -> Scale {
+  key = unicode.name_key(with_plain_spaces(name))
+  scales.first_where(scale => unicode.name_key(scale.name) == key) else {
+    names = scales.map(scale => scale.name).join(", ")
+    fail Failure.bad_argument("there's no scale named '{name}'. The file has: {names}")
+  }
+}
+
+// A conversion goes by way of the foot, so that each scale adds its own toe room.
+fn convert(source: Scale, written_size: Str, targets: [Scale], girth: Length?) -> Text {
+  size = numbers.parse(with_plain_spaces(written_size)) else fail Failure.bad_argument(
+    "the size has to be a number such as 8.5, but it's '{written_size}'"
+  )
+
+  if not source.sizes.has(size) {
+    fail Failure.bad_argument("{source.name} has no size {numbers.mixed(size)}")
+  }
+
+  length = source.foot_for(size)
+  if not length.mm.is_positive() {
+    fail Failure.bad_scales("{source.name} leaves no room for a foot in size {numbers.mixed(size)}")
+  }
+
+  report.conversion(source, size, targets, Foot { length, girth })
+}
+
+fn targets_for(scales: [Scale], source: Scale, name: Str?) -> List<Scale> {
+  if name is some(given) { return [find_scale(scales, given)] }
+  others = scales.filter(scale => scale.name != source.name)
+  if others.is_empty() {
+    fail Failure.bad_scales("there's no other scale to convert to")
+  }
+
+  others
+}
+
 fn run(options: Options) {
   girth: Length? = if options.girth is some(text) { read_measurement("girth", text) } else { none }
   scales = load_scales(if options.scales is some(file) { file.path() } else { "scales.txt" })
   output = match options.command {
     :foot(length) =>
       report.sizes_for(scales, Foot { length: read_measurement("length", length), girth })
+    :convert(size, from, to) => {
+      source = find_scale(scales, from)
+      convert(source, size, targets_for(scales, source, to), girth)
+    }
   }
 
   io.write_stdout(output) catch e {

@@ -1,4 +1,5 @@
 // Lays out the results.
+import printf
 import unicode
 import ./fraction { Fraction }
 import ./length { Length }
@@ -38,6 +39,11 @@ fn rows_for(scale: Scale, foot: Foot) -> List<List<Text>> {
 }
 
 fn length_text(length: Length) -> Text { "{length.text_in(:millimeter)} ({length.text_in(:inch)})" }
+
+// Says which size is being converted, and then sizes the foot that it's made for.
+pub fn conversion(source: Scale, size: Fraction, targets: [Scale], foot: Foot) -> Text {
+  "From: {printf.replace_control_chars(source.name)} {mixed(size)}\n{sizes_for(targets, foot)}"
+}
 
 // Describes the foot, and gives its size on each scale.
 pub fn sizes_for(scales: [Scale], foot: Foot) -> Text {

@@ -73,6 +73,10 @@ fn Sizes.at_or_above(self, exact: Fraction) -> Fraction? {
   best
 }
 
+pub fn Sizes.has(self, size: Fraction) -> Bool {
+  @at_or_below(size) is some(below) and size.is_at_most(below)
+}
+
 fn Sizes.reaches(self, exact: Fraction) -> Bool { @runs.any(run => run.reaches(exact)) }
 
 fn nearer(exact: Fraction, below: Fraction, above: Fraction) -> Fit {

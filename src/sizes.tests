@@ -66,5 +66,6 @@ test "matches a search of every size" (one: ModelRun, others: List<ModelRun>) {
     }
 
     expect sizes.fit(twelfths(exact)) == expected
+    expect sizes.has(twelfths(exact)) == offered.has(exact)
   }
 }
