@@ -13,6 +13,10 @@ pub spec fn Fraction.is_ratio(self, top: Int, bottom: Int) -> Bool {
   @top() * bottom == top * @bottom()
 }
 
+pub spec fn at_most(a: Fraction, b: Fraction) -> Bool {
+  a.top() * b.bottom() <= b.top() * a.bottom()
+}
+
 // Divides by a number that's known to go in exactly. The library's gcd is only tested, so that is
 // checked here.
 fn without_factor(number: Integer, factor: Integer) -> Integer {
@@ -109,7 +113,22 @@ pub fn Fraction.compare(self, other: Fraction) -> Int {
   @numerator.mul(other.denominator).compare(other.numerator.mul(@denominator))
 }
 
-pub fn Fraction.is_below(self, other: Fraction) -> Bool { @compare(other) < 0 }
-pub fn Fraction.is_at_most(self, other: Fraction) -> Bool { @compare(other) <= 0 }
-pub fn Fraction.is_positive(self) -> Bool { @numerator.compare(Integer.from_int(0)) > 0 }
+pub fn Fraction.is_below(self, other: Fraction) -> Bool {
+  claim result == not at_most(other, self)
+
+  @compare(other) < 0
+}
+
+pub fn Fraction.is_at_most(self, other: Fraction) -> Bool {
+  claim result == at_most(self, other)
+
+  @compare(other) <= 0
+}
+
+pub fn Fraction.is_positive(self) -> Bool {
+  claim result == (@top() > 0)
+
+  @numerator.compare(Integer.from_int(0)) > 0
+}
+
 pub fn Fraction.is_negative(self) -> Bool { @numerator.negative }

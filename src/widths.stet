@@ -1,11 +1,15 @@
 // Turns a size and a girth into a width label, but only where the table says so.
-import ./fraction { Fraction }
+import ./fraction { Fraction, at_most }
 import ./length { Length }
 
 // A range that includes both of its ends.
 pub data Span { low: Fraction, high: Fraction }
 
-fn Span.has(self, value: Fraction) -> Bool { @low.is_at_most(value) and value.is_at_most(@high) }
+fn Span.has(self, value: Fraction) -> Bool {
+  claim result == (at_most(@low, value) and at_most(value, @high))
+
+  @low.is_at_most(value) and value.is_at_most(@high)
+}
 
 // One cell of a width table.
 pub data Band { sizes: Span, girths_mm: Span, label: Text }
@@ -20,9 +24,36 @@ pub type Width =
   | between_widths
   | ambiguous(labels: List<Text>)
 
+spec fn is_for_size(band: Band, size: Fraction) -> Bool {
+  at_most(band.sizes.low, size) and at_most(size, band.sizes.high)
+}
+
+spec fn covers(band: Band, size: Fraction, girth: Length) -> Bool {
+  is_for_size(band, size)
+    and at_most(band.girths_mm.low, girth.mm)
+    and at_most(girth.mm, band.girths_mm.high)
+}
+
+// Whether the table has this label for the size and the girth.
+spec fn gives(bands: [Band], size: Fraction, girth: Length, label: Str) -> Bool {
+  any band in bands { covers(band, size, girth) and band.label == label }
+}
+
 fn labels_for(bands: [Band], size: Fraction, girth: Length) -> List<Text> {
+  claim every label in result { gives(bands, size, girth, label) }
+  claim every band in bands {
+    if covers(band, size, girth) { result.has(band.label) }
+  }
+
+  claim if result.size > 1 { result[0] != result[1] }
+
   var labels = Set<Text>()
-  for band in bands {
+  for at, band in bands {
+    invariant every label in labels { gives(bands, size, girth, label) }
+    invariant every done in bands[..at] {
+      if covers(done, size, girth) { labels.has(done.label) }
+    }
+
     if band.sizes.has(size) and band.girths_mm.has(girth.mm) { labels.add(band.label) }
   }
 
@@ -38,6 +69,25 @@ fn why_uncovered(bands: [Band], size: Fraction, girth: Length) -> Width {
 
 // A gap in the table is reported ahead of a missing girth, since measuring wouldn't help then.
 pub fn look_up(bands: [Band], size: Fraction, girth: Length?) -> Width {
+  // A width is only named if the table gives it, and gives no other.
+  claim if result is :named(label) {
+    girth is some(given) and gives(bands, size, given, label) and every band in bands {
+      if covers(band, size, given) { band.label == label }
+    }
+  }
+
+  // Where the table covers the case, a width is only withheld because it gives two.
+  claim if girth is some(given) and any band in bands { covers(band, size, given) } {
+    result is :named(_) | :ambiguous(_)
+  }
+
+  claim if result is :ambiguous(labels) {
+    girth is some(given)
+      and labels.size > 1
+      and labels[0] != labels[1]
+      and every label in labels { gives(bands, size, given, label) }
+  }
+
   if bands.is_empty() { return :no_table }
   if not bands.any(band => band.sizes.has(size)) { return :size_not_in_table }
   measured = girth else return :no_girth
