@@ -1,21 +1,17 @@
 // Exact fractions of any size.
 import big { Integer }
+import ./ratio { Ratio }
 
 // It's kept in lowest terms, so `==` compares values.
 pub type Fraction { pub readonly numerator: Integer, pub readonly denominator: Integer }
   claim @denominator.value() > 0
 
-pub spec fn Fraction.top(self) -> Int { @numerator.value() }
-pub spec fn Fraction.bottom(self) -> Int { @denominator.value() }
-
-// Whether the fraction is exactly `top / bottom`.
-pub spec fn Fraction.is_ratio(self, top: Int, bottom: Int) -> Bool {
-  @top() * bottom == top * @bottom()
+pub spec fn Fraction.value(self) -> Ratio {
+  Ratio { top: @numerator.value(), bottom: @denominator.value() }
 }
 
-pub spec fn at_most(a: Fraction, b: Fraction) -> Bool {
-  a.top() * b.bottom() <= b.top() * a.bottom()
-}
+pub spec fn Fraction.equals(self, other: Ratio) -> Bool { @value().equals(other) }
+pub spec fn at_most(a: Fraction, b: Fraction) -> Bool { a.value().at_most(b.value()) }
 
 // Divides by a number that's known to go in exactly. The library's gcd is only tested, so that is
 // checked here.
@@ -30,7 +26,9 @@ fn without_factor(number: Integer, factor: Integer) -> Integer {
 // Returns none unless the denominator is above 0.
 pub fn Fraction.of(numerator: Integer, denominator: Integer) -> Fraction? {
   claim (result is none) == (denominator.value() <= 0)
-  claim if result is some(made) { made.is_ratio(numerator.value(), denominator.value()) }
+  claim if result is some(made) {
+    made.equals(Ratio { top: numerator.value(), bottom: denominator.value() })
+  }
 
   if denominator.compare(Integer.from_int(0)) <= 0 { return none }
   lowest_terms(numerator, denominator)
@@ -38,7 +36,7 @@ pub fn Fraction.of(numerator: Integer, denominator: Integer) -> Fraction? {
 
 fn lowest_terms(numerator: Integer, denominator: Integer) -> Fraction {
   proved require denominator.value() > 0
-  claim result.is_ratio(numerator.value(), denominator.value())
+  claim result.equals(Ratio { top: numerator.value(), bottom: denominator.value() })
 
   factor = numerator.magnitude.gcd(denominator.magnitude).to_integer()
   Fraction {
@@ -48,23 +46,25 @@ fn lowest_terms(numerator: Integer, denominator: Integer) -> Fraction {
 }
 
 pub fn Fraction.whole(number: Integer) -> Fraction {
-  claim result.top() == number.value() and result.bottom() == 1
+  claim result.value() == ratio.whole(number.value())
 
   Fraction { numerator: number, denominator: Integer.from_int(1) }
 }
 
 pub fn Fraction.new(numerator: Int, denominator: Int = 1) -> Fraction {
   require denominator > 0
-  claim result.is_ratio(numerator, denominator)
+  claim result.equals(Ratio { top: numerator, bottom: denominator })
 
   lowest_terms(Integer.from_int(numerator), Integer.from_int(denominator))
 }
 
 pub fn Fraction.plus(self, other: Fraction) -> Fraction {
-  claim result.is_ratio(
-    @top() * other.bottom() + other.top() * @bottom(),
-    @bottom() * other.bottom(),
-  )
+  claim result.equals(@value().plus(other.value()))
+  claim every x: Ratio, y: Ratio {
+    if @equals(x) and other.equals(y) { result.equals(x.plus(y)) }
+  } by {
+    ratio.same_sum(result.value(), @value(), other.value(), x, y)
+  }
 
   lowest_terms(
     @numerator.mul(other.denominator).add(other.numerator.mul(@denominator)),
@@ -73,10 +73,12 @@ pub fn Fraction.plus(self, other: Fraction) -> Fraction {
 }
 
 pub fn Fraction.minus(self, other: Fraction) -> Fraction {
-  claim result.is_ratio(
-    @top() * other.bottom() - other.top() * @bottom(),
-    @bottom() * other.bottom(),
-  )
+  claim result.equals(@value().minus(other.value()))
+  claim every x: Ratio, y: Ratio {
+    if @equals(x) and other.equals(y) { result.equals(x.minus(y)) }
+  } by {
+    ratio.same_difference(result.value(), @value(), other.value(), x, y)
+  }
 
   lowest_terms(
     @numerator.mul(other.denominator).sub(other.numerator.mul(@denominator)),
@@ -85,21 +87,31 @@ pub fn Fraction.minus(self, other: Fraction) -> Fraction {
 }
 
 pub fn Fraction.times(self, other: Fraction) -> Fraction {
-  claim result.is_ratio(@top() * other.top(), @bottom() * other.bottom())
+  claim result.equals(@value().times(other.value()))
+  claim every x: Ratio, y: Ratio {
+    if @equals(x) and other.equals(y) { result.equals(x.times(y)) }
+  } by {
+    ratio.same_product(result.value(), @value(), other.value(), x, y)
+  }
 
   lowest_terms(@numerator.mul(other.numerator), @denominator.mul(other.denominator))
 }
 
 pub fn Fraction.over(self, divisor: Fraction) -> Fraction {
   require divisor.is_positive()
-  claim result.is_ratio(@top() * divisor.bottom(), @bottom() * divisor.top())
+  claim result.equals(@value().over(divisor.value()))
+  claim every x: Ratio, y: Ratio {
+    if @equals(x) and divisor.equals(y) and y.top > 0 { result.equals(x.over(y)) }
+  } by {
+    ratio.same_quotient(result.value(), @value(), divisor.value(), x, y)
+  }
 
   lowest_terms(@numerator.mul(divisor.denominator), @denominator.mul(divisor.numerator))
 }
 
 // Returns the largest whole number that isn't above this one.
 pub fn Fraction.floor(self) -> Integer {
-  claim result.value() * @bottom() <= @top() < (result.value() + 1) * @bottom()
+  claim result.value() == @value().floor()
 
   division = @numerator.div_rem_floor(@denominator) else panic("a denominator isn't 0")
   division.quotient
@@ -107,8 +119,8 @@ pub fn Fraction.floor(self) -> Integer {
 
 // Returns -1, 0 or 1, as this is less than, equal to or greater than `other`.
 pub fn Fraction.compare(self, other: Fraction) -> Int {
-  claim (result < 0) == (@top() * other.bottom() < other.top() * @bottom())
-  claim (result > 0) == (@top() * other.bottom() > other.top() * @bottom())
+  claim (result < 0) == not at_most(other, self)
+  claim (result > 0) == not at_most(self, other)
 
   @numerator.mul(other.denominator).compare(other.numerator.mul(@denominator))
 }
@@ -126,7 +138,7 @@ pub fn Fraction.is_at_most(self, other: Fraction) -> Bool {
 }
 
 pub fn Fraction.is_positive(self) -> Bool {
-  claim result == (@top() > 0)
+  claim result == (@value().top > 0)
 
   @numerator.compare(Integer.from_int(0)) > 0
 }

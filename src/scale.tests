@@ -1,4 +1,4 @@
-import ./sizes { Run }
+import ./runs { Run }
 
 fn inches(numerator: Int, denominator: Int) -> Length {
   Length(Fraction(numerator, denominator), :inch)

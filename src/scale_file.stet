@@ -3,9 +3,10 @@ import unicode
 import ./fraction { Fraction }
 import ./length { Length, Unit, split_unit }
 import ./numbers
+import ./runs { Run }
 import ./scale { Scale }
 import ./sections { Entry, Mistake, Section }
-import ./sizes { Run, Sizes }
+import ./sizes { Sizes }
 import ./widths { Band, Span }
 
 const required_keys: List<Text> = ["unit", "start", "step", "toe room", "sizes"]

@@ -1,46 +1,6 @@
 // The sizes that a scale offers, and the choice of the nearest. This works on size numbers alone.
-import big { Integer }
 import ./fraction { Fraction }
-
-// Evenly spaced sizes, such as 3 to 12 by 1/2. They aren't listed, so a run may be of any length.
-pub type Run { first: Fraction, last: Fraction, interval: Fraction }
-  claim @interval.is_positive()
-
-// Returns none unless counting up from `first` by `interval` lands on `last`.
-pub fn Run.of(first: Fraction, last: Fraction, interval: Fraction) -> Run? {
-  if not interval.is_positive() or last.is_below(first) { return none }
-  run = Run { first, last, interval }
-  if run.size_at(run.index_at_or_below(last)).is_below(last) { none } else { run }
-}
-
-// Indexes count intervals from the first size, and go on past both ends of the run.
-fn Run.size_at(self, index: Integer) -> Fraction {
-  @first.plus(@interval.times(Fraction.whole(index)))
-}
-
-fn Run.index_at_or_below(self, exact: Fraction) -> Integer {
-  exact.minus(@first).over(@interval).floor()
-}
-
-fn Run.at_or_below(self, exact: Fraction) -> Fraction? {
-  if exact.is_below(@first) { return none }
-  if @last.is_at_most(exact) { return @last }
-  @size_at(@index_at_or_below(exact))
-}
-
-fn Run.at_or_above(self, exact: Fraction) -> Fraction? {
-  if @last.is_below(exact) { return none }
-  if exact.is_at_most(@first) { return @first }
-  index = @index_at_or_below(exact)
-  below = @size_at(index)
-  if below.is_below(exact) { @size_at(index.add(Integer.from_int(1))) } else { below }
-}
-
-// Each size of a run serves half an interval on both sides of it, and so do those at its ends.
-fn Run.reaches(self, exact: Fraction) -> Bool {
-  margin = @interval.times(Fraction(1, 2))
-  @first.minus(exact).is_at_most(margin) and exact.minus(@last).is_at_most(margin)
-}
+import ./runs { Run }
 
 pub type Fit =
   | size(Fraction)

@@ -1,0 +1,180 @@
+// Runs of evenly spaced sizes, such as 3 to 12 by 1/2.
+import big { Integer }
+import ./fraction { Fraction, at_most }
+import ./ratio { Ratio }
+
+// The numbers `first + index * interval`, for every whole index.
+type Grid { first: Fraction, interval: Fraction }
+  claim @interval.value().top > 0
+
+spec fn Grid.point(self, index: Int) -> Ratio {
+  @first.value().plus(@interval.value().times(ratio.whole(index)))
+}
+
+// How many intervals a number is above the first, which needn't be a whole count.
+spec fn Grid.position(self, number: Ratio) -> Ratio {
+  number.minus(@first.value()).over(@interval.value())
+}
+
+spec fn Grid.index_of(self, number: Fraction) -> Int { @position(number.value()).floor() }
+
+spec fn Grid.has(self, size: Fraction) -> Bool { size.equals(@point(@index_of(size))) }
+
+proof fn Grid.point_order(self, index: Int, number: Ratio) {
+  claim @point(index).at_most(number) == ratio.whole(index).at_most(@position(number))
+  claim number.at_most(@point(index)) == @position(number).at_most(ratio.whole(index))
+}
+
+proof fn Grid.index_order(self, index: Int, number: Fraction) {
+  claim ratio.whole(index).at_most(@position(number.value())) == (index <= @index_of(number))
+
+  ratio.floor_order(index, @position(number.value()))
+}
+
+// A size on the grid compares with any number as their indexes do.
+proof fn Grid.keeps_order(self, size: Fraction, index: Int, other: Fraction) {
+  require size.equals(@point(index))
+  claim at_most(size, other) == (index <= @index_of(other))
+
+  ratio.same_order(size.value(), other.value(), @point(index), other.value())
+  @point_order(index, other.value())
+  @index_order(index, other)
+}
+
+proof fn Grid.index_of_point(self, size: Fraction, index: Int) {
+  require size.equals(@point(index))
+  claim @index_of(size) == index
+
+  @point_order(index, size.value())
+}
+
+fn Grid.size_at(self, index: Integer) -> Fraction {
+  claim result.equals(@point(index.value()))
+
+  @first.plus(@interval.times(Fraction.whole(index)))
+}
+
+fn Grid.index_at_or_below(self, exact: Fraction) -> Integer {
+  claim result.value() == @index_of(exact)
+
+  position = exact.minus(@first).over(@interval)
+  prove position.equals(@position(exact.value()))
+  proof ratio.same_floor(position.value(), @position(exact.value()))
+  position.floor()
+}
+
+fn Grid.at_or_below(self, exact: Fraction) -> Fraction {
+  claim @has(result) and at_most(result, exact)
+  claim every size: Fraction {
+    if @has(size) and at_most(size, exact) { at_most(size, result) }
+  } by {
+    @keeps_order(size, @index_of(size), exact)
+    @keeps_order(size, @index_of(size), result)
+  }
+
+  below = @size_at(@index_at_or_below(exact))
+  proof @index_of_point(below, @index_of(exact))
+  proof @keeps_order(below, @index_of(exact), exact)
+  below
+}
+
+fn Grid.at_or_above(self, exact: Fraction) -> Fraction {
+  claim @has(result) and at_most(exact, result)
+  claim every size: Fraction {
+    if @has(size) and at_most(exact, size) { at_most(result, size) }
+  }
+
+  below = @at_or_below(exact)
+  if exact.is_at_most(below) {
+    prove every size: Fraction {
+      if at_most(exact, size) { at_most(below, size) }
+    } by {
+      ratio.order_chains(below.value(), exact.value(), size.value())
+    }
+
+    return below
+  }
+
+  above = @size_at(@index_at_or_below(exact).add(Integer.from_int(1)))
+  spec next = @index_of(exact) + 1
+  proof @index_of_point(above, next)
+  proof @keeps_order(above, next, exact)
+  prove every size: Fraction {
+    if @has(size) and at_most(exact, size) { at_most(above, size) }
+  } by {
+    @keeps_order(size, @index_of(size), exact)
+    @keeps_order(above, next, size)
+    if at_most(size, exact) {
+      ratio.order_chains(exact.value(), size.value(), below.value())
+    }
+  }
+
+  above
+}
+
+// The sizes aren't listed, so a run may be of any length.
+pub type Run { grid: Grid, last: Fraction }
+  claim at_most(@grid.first, @last) and @grid.has(@last)
+
+pub spec fn Run.offers(self, size: Fraction) -> Bool {
+  @grid.has(size) and at_most(@grid.first, size) and at_most(size, @last)
+}
+
+// Returns none unless counting up from `first` by `interval` lands on `last`.
+pub fn Run.of(first: Fraction, last: Fraction, interval: Fraction) -> Run? {
+  claim if result is some(run) {
+    run.grid.first == first and run.grid.interval == interval and run.last.equals(last.value())
+  }
+
+  if not interval.is_positive() or last.is_below(first) { return none }
+  grid = Grid { first, interval }
+  landing = grid.at_or_below(last)
+  if landing.is_below(last) { none } else { Run { grid, last: landing } }
+}
+
+pub fn Run.at_or_below(self, exact: Fraction) -> Fraction? {
+  claim if result is some(found) { @offers(found) and at_most(found, exact) }
+  claim every size: Fraction {
+    if @offers(size) and at_most(size, exact) { result is some(found) and at_most(size, found) }
+  }
+
+  proof @grid.index_of_point(@grid.first, 0)
+  if exact.is_below(@grid.first) { return none }
+  if @last.is_at_most(exact) { @last } else { @grid.at_or_below(exact) }
+}
+
+pub fn Run.at_or_above(self, exact: Fraction) -> Fraction? {
+  claim if result is some(found) { @offers(found) and at_most(exact, found) }
+  claim every size: Fraction {
+    if @offers(size) and at_most(exact, size) { result is some(found) and at_most(found, size) }
+  }
+
+  proof @grid.index_of_point(@grid.first, 0)
+  if @last.is_below(exact) { return none }
+  if exact.is_at_most(@grid.first) { @grid.first } else { @grid.at_or_above(exact) }
+}
+
+// Whether the number is inside the run, or no more than half an interval outside it.
+pub spec fn Run.is_near(self, number: Fraction) -> Bool {
+  half = @grid.interval.value().times(Ratio { top: 1, bottom: 2 })
+  @grid.first.value().minus(number.value()).at_most(half)
+    and number.value().minus(@last.value()).at_most(half)
+}
+
+// Each size of a run serves half an interval on both sides of it, and so do those at its ends.
+pub fn Run.reaches(self, exact: Fraction) -> Bool {
+  claim result == @is_near(exact)
+
+  margin = @grid.interval.times(Fraction(1, 2))
+  shortfall = @grid.first.minus(exact)
+  excess = exact.minus(@last)
+  spec half = @grid.interval.value().times(Ratio { top: 1, bottom: 2 })
+  proof ratio.same_order(
+    shortfall.value(),
+    margin.value(),
+    @grid.first.value().minus(exact.value()),
+    half,
+  )
+  proof ratio.same_order(excess.value(), margin.value(), exact.value().minus(@last.value()), half)
+  shortfall.is_at_most(margin) and excess.is_at_most(margin)
+}
