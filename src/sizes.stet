@@ -1,5 +1,6 @@
 // The sizes that a scale offers, and the choice of the nearest. This works on size numbers alone.
-import ./fraction { Fraction }
+import ./fraction { Fraction, at_most }
+import ./ratio { Ratio }
 import ./runs { Run }
 
 pub type Fit =
@@ -11,9 +12,90 @@ pub type Fit =
 // All the sizes of some runs, which may be in any order, and may overlap.
 pub data Sizes { runs: List<Run> } where runs.size > 0
 
+pub spec fn Sizes.offers(self, size: Fraction) -> Bool {
+  any run in @runs { run.offers(size) }
+}
+
+spec fn distance(a: Fraction, b: Fraction) -> Ratio {
+  if at_most(b, a) { a.value().minus(b.value()) } else { b.value().minus(a.value()) }
+}
+
+// Whether `size` is strictly nearer to `exact` than `other` is.
+spec fn is_nearer(exact: Fraction, size: Fraction, other: Fraction) -> Bool {
+  not distance(exact, other).at_most(distance(exact, size))
+}
+
+spec fn is_same(a: Fraction, b: Fraction) -> Bool { at_most(a, b) and at_most(b, a) }
+
+// Whether the fit either names `other`, or is strictly nearer to `exact` than `other` is.
+spec fn names_or_beats(fit: Fit, exact: Fraction, other: Fraction) -> Bool {
+  match fit {
+    :size(size) | :too_short(size) | :too_long(size) =>
+      is_same(other, size) or is_nearer(exact, size, other)
+    :tie(smaller, larger) =>
+      is_same(other, smaller) or is_same(other, larger) or is_nearer(exact, smaller, other)
+  }
+}
+
+// On one side of `exact`, a size that's further out is further away.
+proof fn further_out(exact: Fraction, size: Fraction, other: Fraction) {
+  about is_nearer(exact, size, other)
+  claim if at_most(size, exact) and not at_most(size, other) { is_nearer(exact, size, other) }
+  claim if at_most(exact, size) and not at_most(other, size) { is_nearer(exact, size, other) }
+}
+
+proof fn same_distance(exact: Fraction, a: Fraction, b: Fraction) {
+  require is_same(a, b)
+  claim distance(exact, a).equals(distance(exact, b))
+}
+
+// A size that isn't between `below` and `above` is further away than the nearer of those two.
+proof fn outside_neighbors(exact: Fraction, below: Fraction, above: Fraction, other: Fraction) {
+  require at_most(below, exact), at_most(exact, above)
+  require at_most(other, below) or at_most(above, other)
+  claim if at_most(above, below) or is_nearer(exact, below, above) {
+    is_same(other, below) or is_nearer(exact, below, other)
+  }
+
+  claim if is_nearer(exact, above, below) {
+    is_same(other, above) or is_nearer(exact, above, other)
+  }
+
+  claim if not is_nearer(exact, above, below) {
+    is_same(other, below) or is_same(other, above) or is_nearer(exact, below, other)
+  }
+
+  further_out(exact, below, other)
+  further_out(exact, above, other)
+  if is_same(other, below) { same_distance(exact, other, below) }
+  if is_same(other, above) { same_distance(exact, other, above) }
+  if is_same(below, above) { same_distance(exact, below, above) }
+  down = distance(exact, below)
+  up = distance(exact, above)
+  away = distance(exact, other)
+  if away.at_most(down) and down.at_most(up) { ratio.order_chains(away, down, up) }
+  if away.at_most(up) and up.at_most(down) { ratio.order_chains(away, up, down) }
+  if up.at_most(away) and away.at_most(down) { ratio.order_chains(up, away, down) }
+  if down.at_most(away) and away.at_most(up) { ratio.order_chains(down, away, up) }
+}
+
 fn Sizes.at_or_below(self, exact: Fraction) -> Fraction? {
+  claim if result is some(found) { @offers(found) and at_most(found, exact) }
+  claim every size: Fraction {
+    if @offers(size) and at_most(size, exact) { result is some(found) and at_most(size, found) }
+  }
+
   var best: Fraction? = none
-  for run in @runs {
+  for at, run in @runs {
+    invariant if best is some(found) { @offers(found) and at_most(found, exact) }
+    invariant every done in @runs[..at] {
+      every size: Fraction {
+        if done.offers(size) and at_most(size, exact) {
+          best is some(found) and at_most(size, found)
+        }
+      }
+    }
+
     size = run.at_or_below(exact) else continue
     if best is some(found) and size.is_at_most(found) { continue }
     best = size
@@ -23,8 +105,22 @@ fn Sizes.at_or_below(self, exact: Fraction) -> Fraction? {
 }
 
 fn Sizes.at_or_above(self, exact: Fraction) -> Fraction? {
+  claim if result is some(found) { @offers(found) and at_most(exact, found) }
+  claim every size: Fraction {
+    if @offers(size) and at_most(exact, size) { result is some(found) and at_most(found, size) }
+  }
+
   var best: Fraction? = none
-  for run in @runs {
+  for at, run in @runs {
+    invariant if best is some(found) { @offers(found) and at_most(exact, found) }
+    invariant every done in @runs[..at] {
+      every size: Fraction {
+        if done.offers(size) and at_most(exact, size) {
+          best is some(found) and at_most(found, size)
+        }
+      }
+    }
+
     size = run.at_or_above(exact) else continue
     if best is some(found) and found.is_at_most(size) { continue }
     best = size
@@ -34,21 +130,72 @@ fn Sizes.at_or_above(self, exact: Fraction) -> Fraction? {
 }
 
 pub fn Sizes.has(self, size: Fraction) -> Bool {
+  claim if @offers(size) { result }
+  claim if result {
+    any offered: Fraction { @offers(offered) and is_same(offered, size) }
+  }
+
   @at_or_below(size) is some(below) and size.is_at_most(below)
 }
 
 fn Sizes.reaches(self, exact: Fraction) -> Bool { @runs.any(run => run.reaches(exact)) }
 
 fn nearer(exact: Fraction, below: Fraction, above: Fraction) -> Fit {
+  proved require at_most(below, exact) and at_most(exact, above)
+  claim result
+    == if at_most(above, below) or is_nearer(exact, below, above) {
+      Fit.size(below)
+    } else if is_nearer(exact, above, below) {
+      Fit.size(above)
+    } else {
+      Fit.tie(below, above)
+    }
+
   if above.is_at_most(below) { return :size(below) }
-  order = exact.minus(below).compare(above.minus(exact))
+  down = exact.minus(below)
+  up = above.minus(exact)
+  proof ratio.same_order(down.value(), up.value(), distance(exact, below), distance(exact, above))
+  order = down.compare(up)
   if order < 0 { :size(below) } else if order > 0 { :size(above) } else { :tie(below, above) }
 }
 
 // Chooses the size for a foot whose size, with nothing rounded, would be `exact`.
 pub fn Sizes.fit(self, exact: Fraction) -> Fit {
+  claim match result {
+    :size(size) | :too_short(size) | :too_long(size) => @offers(size)
+    :tie(smaller, larger) => @offers(smaller) and @offers(larger)
+  }
+
+  claim every other: Fraction {
+    if @offers(other) { names_or_beats(result, exact, other) }
+  }
+
+  claim if result is :tie(smaller, larger) {
+    not at_most(larger, smaller) and distance(exact, smaller).equals(distance(exact, larger))
+  }
+
+  // A foot past an end of the scale is refused, unless it's within half an interval of a run.
+  claim (result is :too_short(_))
+    == (not any run in @runs { run.is_near(exact) } and every size: Fraction {
+      if @offers(size) { not at_most(size, exact) }
+    })
+
+  claim (result is :too_long(_))
+    == (not any run in @runs { run.is_near(exact) } and every size: Fraction {
+      if @offers(size) { not at_most(exact, size) }
+    })
+
   match (@at_or_below(exact), @at_or_above(exact)) {
-    (some(below), some(above)) => nearer(exact, below, above)
+    (some(below), some(above)) => {
+      fit = nearer(exact, below, above)
+      prove every other: Fraction {
+        if @offers(other) { names_or_beats(fit, exact, other) }
+      } by {
+        outside_neighbors(exact, below, above, other)
+      }
+
+      fit
+    }
     (none, some(smallest)) => if @reaches(exact) { :size(smallest) } else { :too_short(smallest) }
     (some(largest), none) => if @reaches(exact) { :size(largest) } else { :too_long(largest) }
     (none, none) => panic("a scale has at least one size")
