@@ -108,3 +108,20 @@ pub proof fn same_quotient(quotient: Ratio, a: Ratio, b: Ratio, c: Ratio, d: Rat
 
   equality_chains(quotient, a.over(b), c.over(d))
 }
+
+// Each of these moves an operand to the other side of an equation.
+
+pub proof fn undo_sum(sum: Ratio, a: Ratio, b: Ratio) {
+  require sum.equals(a.plus(b))
+  claim sum.minus(a).equals(b) and sum.minus(b).equals(a)
+}
+
+pub proof fn undo_difference(difference: Ratio, a: Ratio, b: Ratio) {
+  require difference.equals(a.minus(b))
+  claim b.plus(difference).equals(a)
+}
+
+pub proof fn undo_quotient(quotient: Ratio, a: Ratio, b: Ratio) {
+  require b.top > 0, quotient.equals(a.over(b))
+  claim quotient.times(b).equals(a)
+}
