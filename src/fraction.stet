@@ -16,8 +16,6 @@ pub spec fn at_most(a: Fraction, b: Fraction) -> Bool { a.value().at_most(b.valu
 pub proof fn order_is_transitive(a: Fraction, b: Fraction, c: Fraction) {
   about at_most(a, b), at_most(b, c)
   claim if at_most(a, b) and at_most(b, c) { at_most(a, c) }
-
-  if at_most(a, b) and at_most(b, c) { ratio.order_chains(a.value(), b.value(), c.value()) }
 }
 
 // Divides by a number that's known to go in exactly. The library's gcd is only tested, so that is

@@ -35,22 +35,13 @@ pub proof fn same_floor(a: Ratio, b: Ratio) {
   require a.equals(b)
   claim a.floor() == b.floor()
 
-  floor_order(a.floor(), a)
-  floor_order(b.floor(), b)
   order_chains(whole(a.floor()), a, b)
   order_chains(whole(b.floor()), b, a)
-  floor_order(a.floor(), b)
-  floor_order(b.floor(), a)
 }
 
 pub proof fn order_chains(a: Ratio, b: Ratio, c: Ratio) {
   require a.at_most(b), b.at_most(c)
   claim a.at_most(c)
-}
-
-pub proof fn equality_chains(a: Ratio, b: Ratio, c: Ratio) {
-  require a.equals(b), b.equals(c)
-  claim a.equals(c)
 }
 
 // Each of these swaps the operands `a` and `b` for `c` and `d`, which have the same values.
@@ -59,54 +50,26 @@ pub proof fn same_order(a: Ratio, b: Ratio, c: Ratio, d: Ratio) {
   require a.equals(c), b.equals(d)
   claim a.at_most(b) == c.at_most(d)
   claim b.at_most(a) == d.at_most(c)
-
-  if a.at_most(b) {
-    order_chains(c, a, b)
-    order_chains(c, b, d)
-  }
-
-  if c.at_most(d) {
-    order_chains(a, c, d)
-    order_chains(a, d, b)
-  }
-
-  if b.at_most(a) {
-    order_chains(d, b, a)
-    order_chains(d, a, c)
-  }
-
-  if d.at_most(c) {
-    order_chains(b, d, c)
-    order_chains(b, c, a)
-  }
 }
 
 pub proof fn same_sum(sum: Ratio, a: Ratio, b: Ratio, c: Ratio, d: Ratio) {
   require sum.equals(a.plus(b)), a.equals(c), b.equals(d)
   claim sum.equals(c.plus(d))
-
-  equality_chains(sum, a.plus(b), c.plus(d))
 }
 
 pub proof fn same_difference(difference: Ratio, a: Ratio, b: Ratio, c: Ratio, d: Ratio) {
   require difference.equals(a.minus(b)), a.equals(c), b.equals(d)
   claim difference.equals(c.minus(d))
-
-  equality_chains(difference, a.minus(b), c.minus(d))
 }
 
 pub proof fn same_product(product: Ratio, a: Ratio, b: Ratio, c: Ratio, d: Ratio) {
   require product.equals(a.times(b)), a.equals(c), b.equals(d)
   claim product.equals(c.times(d))
-
-  equality_chains(product, a.times(b), c.times(d))
 }
 
 pub proof fn same_quotient(quotient: Ratio, a: Ratio, b: Ratio, c: Ratio, d: Ratio) {
   require b.top > 0, d.top > 0, quotient.equals(a.over(b)), a.equals(c), b.equals(d)
   claim quotient.equals(c.over(d))
-
-  equality_chains(quotient, a.over(b), c.over(d))
 }
 
 // Each of these moves an operand to the other side of an equation.

@@ -36,7 +36,6 @@ proof fn Grid.keeps_order(self, size: Fraction, index: Int, other: Fraction) {
   require size.equals(@point(index))
   claim at_most(size, other) == (index <= @index_of(other))
 
-  ratio.same_order(size.value(), other.value(), @point(index), other.value())
   @point_order(index, other.value())
   @index_order(index, other)
 }
@@ -58,7 +57,6 @@ fn Grid.index_at_or_below(self, exact: Fraction) -> Integer {
   claim result.value() == @index_of(exact)
 
   position = exact.minus(@first).over(@interval)
-  prove position.equals(@position(exact.value()))
   proof ratio.same_floor(position.value(), @position(exact.value()))
   position.floor()
 }
@@ -69,12 +67,10 @@ fn Grid.at_or_below(self, exact: Fraction) -> Fraction {
     if @has(size) and at_most(size, exact) { at_most(size, result) }
   } by {
     @keeps_order(size, @index_of(size), exact)
-    @keeps_order(size, @index_of(size), result)
   }
 
   below = @size_at(@index_at_or_below(exact))
   proof @index_of_point(below, @index_of(exact))
-  proof @keeps_order(below, @index_of(exact), exact)
   below
 }
 
@@ -85,30 +81,12 @@ fn Grid.at_or_above(self, exact: Fraction) -> Fraction {
   }
 
   below = @at_or_below(exact)
-  if exact.is_at_most(below) {
-    prove every size: Fraction {
-      if at_most(exact, size) { at_most(below, size) }
-    } by {
-      ratio.order_chains(below.value(), exact.value(), size.value())
-    }
-
-    return below
-  }
+  if exact.is_at_most(below) { return below }
 
   above = @size_at(@index_at_or_below(exact).add(Integer.from_int(1)))
   spec next = @index_of(exact) + 1
   proof @index_of_point(above, next)
   proof @keeps_order(above, next, exact)
-  prove every size: Fraction {
-    if @has(size) and at_most(exact, size) { at_most(above, size) }
-  } by {
-    @keeps_order(size, @index_of(size), exact)
-    @keeps_order(above, next, size)
-    if at_most(size, exact) {
-      ratio.order_chains(exact.value(), size.value(), below.value())
-    }
-  }
-
   above
 }
 

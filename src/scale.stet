@@ -22,7 +22,7 @@ spec fn Scale.foot_mm(self, size: Ratio) -> Ratio {
   @start_last.mm.value().plus(growth).minus(@toe_room.mm.value())
 }
 
-// Works back from a size to its foot, undoing one operation at a time.
+// Works back from a size to its foot.
 proof fn Scale.undo_sizing(self, size: Ratio, foot: Ratio) {
   require size.equals(
     @start_size.value()
@@ -33,6 +33,8 @@ proof fn Scale.undo_sizing(self, size: Ratio, foot: Ratio) {
   (start, step) = (@start_size.value(), @step.mm.value())
   last = foot.plus(@toe_room.mm.value())
   growth = last.minus(@start_last.mm.value())
+
+  // Each step undoes one operation, from the outermost inward.
   ratio.undo_sum(size, start, growth.over(step))
   ratio.undo_quotient(size.minus(start), growth, step)
   ratio.undo_difference(size.minus(start).times(step), last, @start_last.mm.value())

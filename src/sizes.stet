@@ -67,16 +67,7 @@ proof fn outside_neighbors(exact: Fraction, below: Fraction, above: Fraction, ot
 
   further_out(exact, below, other)
   further_out(exact, above, other)
-  if is_same(other, below) { same_distance(exact, other, below) }
   if is_same(other, above) { same_distance(exact, other, above) }
-  if is_same(below, above) { same_distance(exact, below, above) }
-  down = distance(exact, below)
-  up = distance(exact, above)
-  away = distance(exact, other)
-  if away.at_most(down) and down.at_most(up) { ratio.order_chains(away, down, up) }
-  if away.at_most(up) and up.at_most(down) { ratio.order_chains(away, up, down) }
-  if up.at_most(away) and away.at_most(down) { ratio.order_chains(up, away, down) }
-  if down.at_most(away) and away.at_most(up) { ratio.order_chains(down, away, up) }
 }
 
 fn Sizes.at_or_below(self, exact: Fraction) -> Fraction? {
@@ -87,7 +78,6 @@ fn Sizes.at_or_below(self, exact: Fraction) -> Fraction? {
 
   var best: Fraction? = none
   for at, run in @runs {
-    invariant if best is some(found) { @offers(found) and at_most(found, exact) }
     invariant every done in @runs[..at] {
       every size: Fraction {
         if done.offers(size) and at_most(size, exact) {
@@ -112,7 +102,6 @@ fn Sizes.at_or_above(self, exact: Fraction) -> Fraction? {
 
   var best: Fraction? = none
   for at, run in @runs {
-    invariant if best is some(found) { @offers(found) and at_most(exact, found) }
     invariant every done in @runs[..at] {
       every size: Fraction {
         if done.offers(size) and at_most(exact, size) {
