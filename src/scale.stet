@@ -1,13 +1,12 @@
 // A sizing scale, which ties size numbers to the lengths of feet.
 import ./fraction { Fraction }
-import ./length { Length, Unit }
+import ./length { Length }
 import ./ratio { Ratio }
 import ./sizes { Fit, Sizes }
 import ./widths { Band }
 
 pub data Scale {
   name: Text,
-  unit: Unit,
   start_size: Fraction,
   start_last: Length,  // The length of the last at `start_size`.
   step: Length,        // How much longer the last is for each whole size.

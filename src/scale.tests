@@ -9,7 +9,6 @@ fn english() -> Scale {
   run = Run.of(Fraction(1), Fraction(15), Fraction(1, 2)) else panic("the run is valid")
   Scale {
     name: "UK",
-    unit: :inch,
     start_size: Fraction(1),
     start_last: inches(26, 3),
     step: inches(1, 3),

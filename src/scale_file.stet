@@ -128,7 +128,7 @@ fn read_scale(section: Section) -> Scale {
     if entry.key.strip_prefix("widths ") is some(row) { bands.append(read_bands(entry, row, unit)) }
   }
 
-  Scale { name: section.name, unit, start_size, start_last, step, toe_room, sizes: offered, bands }
+  Scale { name: section.name, start_size, start_last, step, toe_room, sizes: offered, bands }
 }
 
 // Returns the scales in the file's order, or fails with a Mistake.

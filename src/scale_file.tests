@@ -21,7 +21,6 @@ test "every part of a scale is read" {
   runs: List<Run> = [run(3, 12, Fraction(1, 2)), run(13, 14, Fraction(1)), run(16, 16, Fraction(1))]
   expected = Scale {
     name: "UK",
-    unit: :inch,
     start_size: Fraction(0),
     start_last: Length { mm: Fraction(635, 3) },
     step: Length { mm: Fraction(127, 15) },
