@@ -1,0 +1,37 @@
+#!/bin/sh
+# Runs the built program, $PROGRAM, on inputs far larger than any real chart. It starts in an empty
+# folder.
+set -eu
+
+expect_line() {
+  tr -s ' ' < out | grep -qxF -- "$1" || { echo "expected '$1' in:"; head -c 2000 out; exit 1; }
+}
+
+# 2,000 scales, each with a trillion sizes and 20 rows of widths.
+awk 'BEGIN {
+  for (scale = 1; scale <= 2000; scale++) {
+    print "[S" scale "]\nunit = in\nstart = size 0 at 8 1/3\nstep = 1/3\ntoe room = 2/3"
+    print "sizes = 1 to 500000000000 by 1/2"
+    for (size = 1; size <= 20; size++) print "widths " size " = E: 8 to 9; F: 9 1/8 to 10"
+  }
+}' > scales.txt
+
+"$PROGRAM" foot '10 5/12 in' --girth 240mm > out
+expect_line 'S2000 8 (tie) 8 1/4 F'
+expect_line 'S2000 8 1/2 (tie) 8 1/4 none: the table has no row for size 8 1/2'
+[ "$(grep -c '(tie)' out)" = 4000 ]
+
+"$PROGRAM" convert 499999999999.5 S1 S2000 > out
+expect_line 'S2000 499999999999 1/2 499999999999 1/2 none: the table has no row for size 499999999999 1/2'
+
+# 10 1/4 inches is a tie, and a difference in the 2,000th decimal place breaks it.
+head -n 26 scales.txt > one.txt
+"$PROGRAM" foot "10.25$(printf '%01998d' 1)in" --scales one.txt > out
+grep -q '^S1  *8  ' out
+if grep -q tie out; then echo "expected no tie"; exit 1; fi
+
+code=0
+"$PROGRAM" foot 26cm --scales missing > out 2> err || code=$?
+[ "$code" = 1 ]
+[ ! -s out ]
+grep -q 'no such file' err
