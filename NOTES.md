@@ -20,3 +20,18 @@
    and the reason why there's no width.
 6. A converted size is for the same foot as the size that I gave.
 7. A line of my scales file that can't be understood is pointed out, and never skipped or guessed at.
+
+## Other rules
+
+- A girth in a gap between two ranges, or a half size with no row of its own, gets no width. Nothing
+  is interpolated, and a single girth in a table covers only that exact girth.
+- The girth is compared with the table as it was measured, with no allowance.
+- If there's no table, or no row for the size, that's the reason given even when the girth is missing.
+- Each size of a tie gets its own width.
+- A tie, a missing width and a foot that's off a scale are all answers, and exit with 0.
+- One mistake anywhere in the file stops the command. The first that's found is reported.
+- Scale names and keys ignore case, and two scales can't share a name.
+- Measurements and steps have to be above 0. Toe room may be 0, but no length may be negative.
+- The ranges in `sizes` may overlap and be in any order, and each has to land on its last size.
+- `convert` refuses a size that its scale doesn't offer, or whose last is no longer than the toe room.
+- In a range of girths, a unit that's written at just one end is for both.
