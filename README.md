@@ -56,8 +56,8 @@ is in the scale's unit unless it has its own.
 
 Proved, for fractions of any size:
 
-- Sums, differences, products, quotients and comparisons are exact. Reducing a fraction uses a
-  library's common factor, which is checked on every call.
+- Sums, differences, products, quotients and comparisons are exact. Every fraction is in lowest
+  terms, so two that have the same value are the same.
 - A size's foot follows from the scale's start, step and toe room, and a foot's exact size is the
   one that's made for that very foot.
 - The size that's chosen for an exact size is on offer, and every other size on offer is further

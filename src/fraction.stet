@@ -1,10 +1,12 @@
 // Exact fractions of any size.
 import big { Integer }
+import ./factors
 import ./ratio { Ratio }
 
 // It's kept in lowest terms, so `==` compares values.
 pub type Fraction { pub readonly numerator: Integer, pub readonly denominator: Integer }
   claim @denominator.value() > 0
+  claim Ratio { top: @numerator.value(), bottom: @denominator.value() }.is_lowest()
 
 pub spec fn Fraction.value(self) -> Ratio {
   Ratio { top: @numerator.value(), bottom: @denominator.value() }
@@ -18,13 +20,21 @@ pub proof fn order_is_transitive(a: Fraction, b: Fraction, c: Fraction) {
   claim if at_most(a, b) and at_most(b, c) { at_most(a, c) }
 }
 
-// Divides by a number that's known to go in exactly. The library's gcd is only tested, so that is
-// checked here.
+// A number can be kept in only one way, so it's always printed the same way too.
+pub proof fn equal_by_value(a: Fraction, b: Fraction) {
+  claim (a == b) == a.equals(b.value())
+
+  if a.equals(b.value()) { prove a.denominator.value() == b.denominator.value() }
+  a.numerator.equals_by_value(b.numerator)
+  a.denominator.equals_by_value(b.denominator)
+}
+
+// Divides by a number that goes in exactly.
 fn without_factor(number: Integer, factor: Integer) -> Integer {
+  proved require factor.value() > 0 and number.value() % factor.value() == 0
   claim result.value() * factor.value() == number.value()
 
   division = number.div_rem_floor(factor) else panic("a common factor isn't 0")
-  if not division.remainder.is_zero() { panic("a common factor leaves no remainder") }
   division.quotient
 }
 
@@ -43,11 +53,16 @@ fn lowest_terms(numerator: Integer, denominator: Integer) -> Fraction {
   proved require denominator.value() > 0
   claim result.equals(Ratio { top: numerator.value(), bottom: denominator.value() })
 
-  factor = numerator.magnitude.gcd(denominator.magnitude).to_integer()
-  Fraction {
-    numerator: without_factor(numerator, factor),
-    denominator: without_factor(denominator, factor),
-  }
+  factor = factors.greatest_common(numerator.magnitude, denominator.magnitude).to_integer()
+  proof factors.is_common(numerator.value(), denominator.value())
+  top = without_factor(numerator, factor)
+  bottom = without_factor(denominator, factor)
+  proof factors.reduces_fully(
+    Ratio { top: numerator.value(), bottom: denominator.value() },
+    factor.value(),
+    Ratio { top: top.value(), bottom: bottom.value() },
+  )
+  Fraction { numerator: top, denominator: bottom }
 }
 
 pub fn Fraction.whole(number: Integer) -> Fraction {
@@ -148,4 +163,8 @@ pub fn Fraction.is_positive(self) -> Bool {
   @numerator.compare(Integer.from_int(0)) > 0
 }
 
-pub fn Fraction.is_negative(self) -> Bool { @numerator.negative }
+pub fn Fraction.is_negative(self) -> Bool {
+  claim result == (@value().top < 0)
+
+  @numerator.compare(Integer.from_int(0)) < 0
+}

@@ -27,3 +27,10 @@ test "arithmetic follows the school rules" (a: i16, b: Denominator, c: i16, d: D
   expect left.is_positive() == (a > 0) and left.is_negative() == (a < 0)
   if c > 0 { expect left.over(right) == Fraction(a * d, b * c) }
 }
+
+test "a number is kept the same way however it's written" (a: i16, b: Denominator, seed: u64) {
+  factor = Integer.from_int(7).add(big.Nat.from_u64(seed).to_integer()).pow(each(1, 3))
+  made = Fraction.of(factor.mul_int(a), factor.mul_int(b)) else panic("the denominator is above 0")
+  expect made.numerator.to_int() == a / b.gcd(a)
+  expect made.denominator.to_int() == b / b.gcd(a)
+}

@@ -7,6 +7,15 @@ pub spec fn whole(number: Int) -> Ratio { Ratio { top: number, bottom: 1 } }
 pub spec fn Ratio.equals(self, other: Ratio) -> Bool { @top * other.bottom == other.top * @bottom }
 pub spec fn Ratio.at_most(self, other: Ratio) -> Bool { @top * other.bottom <= other.top * @bottom }
 
+// Whether there's no way to write the same number with a smaller bottom.
+pub spec fn Ratio.is_lowest(self) -> Bool {
+  opaque
+
+  every other: Ratio {
+    if @equals(other) { @bottom <= other.bottom }
+  }
+}
+
 pub spec fn Ratio.plus(self, other: Ratio) -> Ratio {
   Ratio { top: @top * other.bottom + other.top * @bottom, bottom: @bottom * other.bottom }
 }
