@@ -58,6 +58,7 @@ Proved, for fractions of any size:
 
 - Sums, differences, products, quotients and comparisons are exact. Every fraction is in lowest
   terms, so two that have the same value are the same.
+- An amount in mm, cm or inches becomes exactly that many millimeters, and comes back unchanged.
 - A size's foot follows from the scale's start, step and toe room, and a foot's exact size is the
   one that's made for that very foot.
 - The size that's chosen for an exact size is on offer, and every other size on offer is further

@@ -1,6 +1,7 @@
 // Lengths, and the units that they're written in.
 import ./fraction { Fraction }
 import ./numbers
+import ./ratio { Ratio }
 
 // An inch is exactly 25.4 mm, by definition.
 pub table Unit | symbol: Str | tenths_of_mm: Int {
@@ -13,7 +14,20 @@ pub fn Unit.from_symbol(symbol: Str) -> Unit? {
   Unit.all.first_where(unit => unit.symbol == symbol)
 }
 
-fn Unit.mm(self) -> Fraction { Fraction(@tenths_of_mm, 10) }
+// The units' definitions, stated apart from the table so that a slip there can't change the claims.
+spec fn mm_in(unit: Unit) -> Ratio {
+  match unit {
+    :millimeter => ratio.whole(1)
+    :centimeter => ratio.whole(10)
+    :inch => Ratio { top: 127, bottom: 5 }
+  }
+}
+
+fn Unit.mm(self) -> Fraction {
+  claim result.equals(mm_in(self))
+
+  Fraction(@tenths_of_mm, 10)
+}
 
 // Returns the unit that the text ends with, if any, and the text before that.
 pub fn split_unit(text: Str) -> (Str, Unit?) {
@@ -28,7 +42,24 @@ pub fn split_unit(text: Str) -> (Str, Unit?) {
 // Every length is kept in millimeters, so that units can't be mixed up.
 pub data Length { mm: Fraction }
 
-pub fn Length.new(amount: Fraction, unit: Unit) -> Length { Length { mm: amount.times(unit.mm()) } }
+pub fn Length.new(amount: Fraction, unit: Unit) -> Length {
+  claim result.mm.equals(amount.value().times(mm_in(unit)))
+
+  Length { mm: amount.times(unit.mm()) }
+}
+
+fn Length.amount_in(self, unit: Unit) -> Fraction {
+  claim result.equals(@mm.value().over(mm_in(unit)))
+
+  @mm.over(unit.mm())
+}
+
+// Nothing is lost on the way to millimeters and back.
+pub proof fn unit_round_trip(amount: Fraction, unit: Unit) {
+  claim Length(amount, unit).amount_in(unit) == amount
+
+  fraction.equal_by_value(Length(amount, unit).amount_in(unit), amount)
+}
 
 // Reads a length such as "26.5cm" or "10 1/3 in". A bare number needs a `default_unit`.
 pub fn Length.parse(text: Str, default_unit: Unit? = none) -> Length? {
@@ -37,7 +68,7 @@ pub fn Length.parse(text: Str, default_unit: Unit? = none) -> Length? {
 }
 
 pub fn Length.text_in(self, unit: Unit) -> Text {
-  amount = @mm.over(unit.mm())
+  amount = @amount_in(unit)
   number = if unit is :inch { numbers.mixed(amount) } else { numbers.decimal_or_mixed(amount) }
   "{number} {unit.symbol}"
 }

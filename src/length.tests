@@ -14,3 +14,29 @@ test "a length is the same in every unit" (thirds: i32, given: Unit, shown: Unit
   length = Length(Fraction(thirds, 3), given)
   expect Length.parse(length.text_in(shown)) == length
 }
+
+test "a third of an inch, taken three times, is exactly an inch" {
+  third = Length(Fraction(1, 3), :inch).mm
+  expect third.plus(third).plus(third) == Length(Fraction(1), :inch).mm
+}
+
+type Places = Int where 1 <= it <= 9
+type Denominator = Int where 1 <= it <= 1000
+
+// The round trip above would pass if reading and writing shared a mistake, so this spells out the
+// text themselves.
+test "a written length is read exactly" (
+  whole: u16,
+  part: u32,
+  places: Places,
+  bottom: Denominator,
+) {
+  (symbol, tenths): (Str, Int) = each(("mm", 10), (" cm", 100), ("in", 254))
+  scale = Int(10).pow(places)
+  (digits, top) = (part % scale, part % bottom)
+  expect Length.parse("{whole}.{digits.zero_pad(places)}{symbol}")?.mm
+    == Fraction((whole * scale + digits) * tenths, scale * 10)
+  expect Length.parse("{whole} {top}/{bottom}{symbol}")?.mm
+    == Fraction((whole * bottom + top) * tenths, bottom * 10)
+  expect Length.parse("{part}/{bottom}{symbol}")?.mm == Fraction(part * tenths, bottom * 10)
+}

@@ -5,6 +5,13 @@ expect parse(each(".5", "0.5", "½")) == Fraction(1, 2)
 expect parse("-1 1/3") == Fraction(-4, 3)
 expect parse("0.333") == Fraction(333, 1000)
 
+test "each fraction sign has its own value" {
+  signs = "½⅓⅔¼¾⅙⅚⅛⅜⅝⅞".char_list()
+  for at, twenty_fourths in [12, 8, 16, 6, 18, 4, 20, 3, 9, 15, 21] {
+    expect parse("1{signs[at]}") == Fraction(24 + twenty_fourths, 24)
+  }
+}
+
 test "what isn't plainly one number is refused" {
   expect parse(each("", ".", "8.", "8,5", "1/0", "8 3/2", "8 1", "8.5 1/2", "1/2/3")) is none
   expect parse(each("1.2.3", "1e3", "--1", "8 -1/2", "8-1/2", "½8", "½½", "eight")) is none
