@@ -98,16 +98,59 @@ pub spec fn Run.offers(self, size: Fraction) -> Bool {
   @grid.has(size) and at_most(@grid.first, size) and at_most(size, @last)
 }
 
+spec data Steps { count: Int } where count >= 0
+
+// Whether counting up from `first` by `interval` comes to `size`.
+spec fn counts_to(first: Fraction, interval: Fraction, size: Fraction) -> Bool {
+  any steps: Steps {
+    size.equals(first.value().plus(interval.value().times(ratio.whole(steps.count))))
+  }
+}
+
+proof fn Grid.has_by_counting(self, size: Fraction) {
+  claim counts_to(@first, @interval, size) == (@has(size) and at_most(@first, size))
+
+  @index_of_point(@first, 0)
+  @keeps_order(@first, 0, size)
+  prove every steps: Steps {
+    if size.equals(@point(steps.count)) { @has(size) and at_most(@first, size) }
+  } by {
+    @index_of_point(size, steps.count)
+  }
+
+  if @has(size) and at_most(@first, size) { @counted(size, Steps { count: @index_of(size) }) }
+}
+
+proof fn Grid.counted(self, size: Fraction, steps: Steps) {
+  require size.equals(@point(steps.count))
+  claim counts_to(@first, @interval, size)
+}
+
 // Returns none unless counting up from `first` by `interval` lands on `last`.
 pub fn Run.of(first: Fraction, last: Fraction, interval: Fraction) -> Run? {
   claim if result is some(run) {
-    run.grid.first == first and run.grid.interval == interval and run.last.equals(last.value())
+    run.grid.first == first and run.grid.interval == interval and run.last == last
   }
 
-  if not interval.is_positive() or last.is_below(first) { return none }
+  // Every valid range is accepted, and offers just the sizes that are counted on the way.
+  claim (result is not none) == (interval.value().top > 0 and counts_to(first, interval, last))
+  claim if result is some(run) {
+    every size: Fraction {
+      run.offers(size) == (counts_to(first, interval, size) and at_most(size, last))
+    }
+  }
+
+  if not interval.is_positive() { return none }
   grid = Grid { first, interval }
+  prove every size: Fraction {
+    counts_to(first, interval, size) == (grid.has(size) and at_most(first, size))
+  } by {
+    grid.has_by_counting(size)
+  }
+
   landing = grid.at_or_below(last)
-  if landing.is_below(last) { none } else { Run { grid, last: landing } }
+  proof fraction.equal_by_value(landing, last)
+  if last.is_below(first) or landing != last { none } else { Run { grid, last } }
 }
 
 pub fn Run.at_or_below(self, exact: Fraction) -> Fraction? {

@@ -119,12 +119,11 @@ fn Sizes.at_or_above(self, exact: Fraction) -> Fraction? {
 }
 
 pub fn Sizes.has(self, size: Fraction) -> Bool {
-  claim if @offers(size) { result }
-  claim if result {
-    any offered: Fraction { @offers(offered) and is_same(offered, size) }
-  }
+  claim result == @offers(size)
 
-  @at_or_below(size) is some(below) and size.is_at_most(below)
+  below = @at_or_below(size) else return false
+  proof fraction.equal_by_value(below, size)
+  below == size
 }
 
 fn Sizes.reaches(self, exact: Fraction) -> Bool { @runs.any(run => run.reaches(exact)) }
