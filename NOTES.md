@@ -5,8 +5,8 @@
 - **Does a conversion keep the foot or the last?** Two scales may allow different toe room, so it
   can't keep both. It keeps the foot: 8 on one scale becomes what that same foot takes on the other.
 - **What happens past a scale's smallest or largest size?** The spec doesn't say. An end size reaches
-  half of its own run's interval outward, that point included. Past there the foot is off the scale,
-  and gets no size.
+  half of its own run's interval outward, that point included. If several runs have that size, the
+  widest interval counts. Past there the foot is off the scale, and gets no size.
 - **What if a table has two labels for one girth,** as when two ranges share an end? No width is
   named, and the reason lists the labels.
 

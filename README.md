@@ -64,7 +64,7 @@ Proved, for fractions of any size:
 - The size that's chosen for an exact size is on offer, and every other size on offer is further
   away. A tie is two different sizes that are equally near, and nearer than all the rest.
 - A foot is off the scale just when it's past the smallest or largest size, and more than half an
-  interval outside each range in `sizes`.
+  interval outside each range in `sizes` that has that size.
 - A width is only named if the table gives that label, and no other, for the size and the girth.
   Where the table gives just one label, it's named.
 

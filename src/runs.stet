@@ -175,27 +175,31 @@ pub fn Run.at_or_above(self, exact: Fraction) -> Fraction? {
   if exact.is_at_most(@grid.first) { @grid.first } else { @grid.at_or_above(exact) }
 }
 
-// Whether the number is inside the run, or no more than half an interval outside it.
-pub spec fn Run.is_near(self, number: Fraction) -> Bool {
-  half = @grid.interval.value().times(Ratio { top: 1, bottom: 2 })
-  @grid.first.value().minus(number.value()).at_most(half)
-    and number.value().minus(@last.value()).at_most(half)
+pub fn Run.has(self, size: Fraction) -> Bool {
+  claim result == @offers(size)
+
+  below = @at_or_below(size) else return false
+  proof fraction.equal_by_value(below, size)
+  below == size
 }
 
 // Each size of a run serves half an interval on both sides of it, and so do those at its ends.
+spec fn Run.margin(self) -> Ratio { @grid.interval.value().times(Ratio { top: 1, bottom: 2 }) }
+pub spec fn Run.low_limit(self) -> Ratio { @grid.first.value().minus(@margin()) }
+pub spec fn Run.high_limit(self) -> Ratio { @last.value().plus(@margin()) }
+
+// Whether the number is inside the run, or no more than half an interval outside it.
+pub spec fn Run.is_near(self, number: Fraction) -> Bool {
+  @low_limit().at_most(number.value()) and number.value().at_most(@high_limit())
+}
+
 pub fn Run.reaches(self, exact: Fraction) -> Bool {
   claim result == @is_near(exact)
 
   margin = @grid.interval.times(Fraction(1, 2))
-  shortfall = @grid.first.minus(exact)
-  excess = exact.minus(@last)
-  spec half = @grid.interval.value().times(Ratio { top: 1, bottom: 2 })
-  proof ratio.same_order(
-    shortfall.value(),
-    margin.value(),
-    @grid.first.value().minus(exact.value()),
-    half,
-  )
-  proof ratio.same_order(excess.value(), margin.value(), exact.value().minus(@last.value()), half)
-  shortfall.is_at_most(margin) and excess.is_at_most(margin)
+  low = @grid.first.minus(margin)
+  high = @last.plus(margin)
+  proof ratio.same_order(low.value(), exact.value(), @low_limit(), exact.value())
+  proof ratio.same_order(high.value(), exact.value(), @high_limit(), exact.value())
+  low.is_at_most(exact) and exact.is_at_most(high)
 }

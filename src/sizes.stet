@@ -37,6 +37,19 @@ spec fn names_or_beats(fit: Fit, exact: Fraction, other: Fraction) -> Bool {
   }
 }
 
+// Whether `exact` is below every size, and out of the reach of each run that has the size `end`.
+pub spec fn Sizes.is_too_short(self, end: Fraction, exact: Fraction) -> Bool {
+  (every size: Fraction {
+    if @offers(size) { not at_most(size, exact) }
+  }) and not any run in @runs { run.offers(end) and run.is_near(exact) }
+}
+
+pub spec fn Sizes.is_too_long(self, end: Fraction, exact: Fraction) -> Bool {
+  (every size: Fraction {
+    if @offers(size) { not at_most(exact, size) }
+  }) and not any run in @runs { run.offers(end) and run.is_near(exact) }
+}
+
 // On one side of `exact`, a size that's further out is further away.
 proof fn further_out(exact: Fraction, size: Fraction, other: Fraction) {
   about is_nearer(exact, size, other)
@@ -121,12 +134,15 @@ fn Sizes.at_or_above(self, exact: Fraction) -> Fraction? {
 pub fn Sizes.has(self, size: Fraction) -> Bool {
   claim result == @offers(size)
 
-  below = @at_or_below(size) else return false
-  proof fraction.equal_by_value(below, size)
-  below == size
+  @runs.any(run => run.has(size))
 }
 
-fn Sizes.reaches(self, exact: Fraction) -> Bool { @runs.any(run => run.reaches(exact)) }
+// Only an end size's own runs count, or a coarse run inside the scale would stretch its ends.
+fn Sizes.reaches(self, end: Fraction, exact: Fraction) -> Bool {
+  claim result == any run in @runs { run.offers(end) and run.is_near(exact) }
+
+  @runs.any(run => run.has(end) and run.reaches(exact))
+}
 
 fn nearer(exact: Fraction, below: Fraction, above: Fraction) -> Fit {
   proved require at_most(below, exact) and at_most(exact, above)
@@ -162,16 +178,13 @@ pub fn Sizes.fit(self, exact: Fraction) -> Fit {
     not at_most(larger, smaller) and distance(exact, smaller).equals(distance(exact, larger))
   }
 
-  // A foot past an end of the scale is refused, unless it's within half an interval of a run.
-  claim (result is :too_short(_))
-    == (not any run in @runs { run.is_near(exact) } and every size: Fraction {
-      if @offers(size) { not at_most(size, exact) }
-    })
-
-  claim (result is :too_long(_))
-    == (not any run in @runs { run.is_near(exact) } and every size: Fraction {
-      if @offers(size) { not at_most(exact, size) }
-    })
+  // A foot past an end of the scale is refused, unless a run that has the end size is near it.
+  claim match result {
+    :size(size) => not @is_too_short(size, exact) and not @is_too_long(size, exact)
+    :tie(smaller, larger) => at_most(smaller, exact) and at_most(exact, larger)
+    :too_short(smallest) => @is_too_short(smallest, exact)
+    :too_long(largest) => @is_too_long(largest, exact)
+  }
 
   match (@at_or_below(exact), @at_or_above(exact)) {
     (some(below), some(above)) => {
@@ -184,8 +197,16 @@ pub fn Sizes.fit(self, exact: Fraction) -> Fit {
 
       fit
     }
-    (none, some(smallest)) => if @reaches(exact) { :size(smallest) } else { :too_short(smallest) }
-    (some(largest), none) => if @reaches(exact) { :size(largest) } else { :too_long(largest) }
+    (none, some(smallest)) => if @reaches(smallest, exact) {
+      :size(smallest)
+    } else {
+      :too_short(smallest)
+    }
+    (some(largest), none) => if @reaches(largest, exact) {
+      :size(largest)
+    } else {
+      :too_long(largest)
+    }
     (none, none) => panic("a scale has at least one size")
   }
 }

@@ -31,6 +31,13 @@ test "an end size reaches half an interval outward, and no further" {
   expect fit(Fraction(1551, 100)) == :too_long(Fraction(15))
 }
 
+test "a coarse run inside a scale doesn't stretch its ends" {
+  halves = run(Fraction(20), Fraction(30), Fraction(1, 2))
+  sizes = Sizes { runs: [halves, run(Fraction(21), Fraction(29), Fraction(8))] }
+  expect sizes.fit(Fraction(17)) == :too_short(Fraction(20))
+  expect sizes.fit(Fraction(33)) == :too_long(Fraction(30))
+}
+
 test "a run may have more sizes than could be listed" {
   sizes = Sizes { runs: [run(Fraction(0), Fraction(Int.max_value()), Fraction(1, 1_000_000))] }
   expect sizes.fit(Fraction(1, 3)) == :size(Fraction(333_333, 1_000_000))
@@ -43,19 +50,25 @@ data ModelRun { first: Small, interval: Small, extra_sizes: Small } where interv
 fn twelfths(count: Int) -> Fraction { Fraction(count, 12) }
 
 test "matches a search of every size" (one: ModelRun, others: List<ModelRun>) {
-  var runs = List<Run>(), offered = List<Int>(), lowest = 1000, highest = -1000
+  var runs = List<Run>(), offered = List<Int>(), reach = Map<Int, Int>()
   for model in [one] + others.first_items(2) {
     first = model.first * 6
     interval = model.interval * 2
     last = first + model.extra_sizes * interval
     runs.push(run(twelfths(first), twelfths(last), twelfths(interval)))
-    for size in first..=last by interval { offered.push_unique(size) }
-    lowest = min(lowest, first - interval / 2)
-    highest = max(highest, last + interval / 2)
+    for size in first..=last by interval {
+      offered.push_unique(size)
+      reach[size] = max(reach.get(size) else 0, interval / 2)
+    }
   }
 
+  offered.sort()
+  (smallest, largest) = (offered[0], offered[offered.size - 1])
+  (lowest, highest) = (smallest - reach[smallest], largest + reach[largest])
   sizes = Sizes { runs }
-  for exact in lowest - 2..=highest + 2 {
+
+  // No run reaches further than 8 twelfths.
+  for exact in smallest - 10..=largest + 10 {
     least = offered.map(size => (size - exact).abs()).min() else panic("there are sizes")
     nearest = offered.filter(size => (size - exact).abs() == least).sorted().map(twelfths)
     expected: Fit = match nearest {
