@@ -61,8 +61,9 @@ Proved, for fractions of any size:
 - An amount in mm, cm or inches becomes exactly that many millimeters, and comes back unchanged.
 - A size's foot follows from the scale's start, step and toe room, and a foot's exact size is the
   one that's made for that very foot.
-- The size that's chosen for an exact size is on offer, and every other size on offer is further
-  away. A tie is two different sizes that are equally near, and nearer than all the rest.
+- The size that's chosen for a foot is on offer, and every other size on offer is made for a foot
+  that's further from it, in millimeters. A tie is two different sizes that are equally near, and
+  nearer than all the rest.
 - A foot is off the scale just when it's past the smallest or largest size, and more than half an
   interval outside each range in `sizes` that has that size.
 - A width is only named if the table gives that label, and no other, for the size and the girth.

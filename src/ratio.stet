@@ -34,6 +34,10 @@ pub spec fn Ratio.over(self, divisor: Ratio) -> Ratio {
   Ratio { top: @top * divisor.bottom, bottom: @bottom * divisor.top }
 }
 
+pub spec fn Ratio.distance(self, other: Ratio) -> Ratio {
+  if other.at_most(self) { @minus(other) } else { other.minus(self) }
+}
+
 pub spec fn Ratio.floor(self) -> Int { @top.floor_div(@bottom) }
 
 pub proof fn floor_order(number: Int, a: Ratio) {
@@ -96,4 +100,34 @@ pub proof fn undo_difference(difference: Ratio, a: Ratio, b: Ratio) {
 pub proof fn undo_quotient(quotient: Ratio, a: Ratio, b: Ratio) {
   require b.top > 0, quotient.equals(a.over(b))
   claim quotient.times(b).equals(a)
+}
+
+// Each of these is about stretching by a factor that's above 0.
+
+pub proof fn stretch_order(a: Ratio, b: Ratio, factor: Ratio) {
+  require factor.top > 0
+  claim a.times(factor).at_most(b.times(factor)) == a.at_most(b)
+}
+
+// If the gap from `b` to `a` is the gap from `d` to `c` stretched, they're in the same order.
+pub proof fn stretch_gap(a: Ratio, b: Ratio, c: Ratio, d: Ratio, factor: Ratio) {
+  require factor.top > 0, a.minus(b).equals(c.minus(d).times(factor))
+  claim a.at_most(b) == c.at_most(d) and b.at_most(a) == d.at_most(c)
+  claim a.distance(b).equals(c.distance(d).times(factor))
+}
+
+// Each of these leaves the gap between `a` and `b` as it was, or stretches it.
+
+pub proof fn shifted_gap(a: Ratio, b: Ratio, shift: Ratio) {
+  claim shift.plus(a).minus(shift.plus(b)).equals(a.minus(b))
+  claim a.minus(shift).minus(b.minus(shift)).equals(a.minus(b))
+}
+
+pub proof fn stretched_gap(a: Ratio, b: Ratio, factor: Ratio) {
+  claim a.times(factor).minus(b.times(factor)).equals(a.minus(b).times(factor))
+}
+
+pub proof fn equality_chains(a: Ratio, b: Ratio, c: Ratio) {
+  require a.equals(b), b.equals(c)
+  claim a.equals(c)
 }

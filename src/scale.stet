@@ -1,9 +1,11 @@
 // A sizing scale, which ties size numbers to the lengths of feet.
-import ./fraction { Fraction }
+import ./fraction { Fraction, at_most }
 import ./length { Length }
 import ./ratio { Ratio }
 import ./sizes { Fit, Sizes }
 import ./widths { Band }
+
+part proofs/scale
 
 pub data Scale {
   name: Text,
@@ -21,27 +23,45 @@ spec fn Scale.foot_mm(self, size: Ratio) -> Ratio {
   @start_last.mm.value().plus(growth).minus(@toe_room.mm.value())
 }
 
-// Works back from a size to its foot.
-proof fn Scale.undo_sizing(self, size: Ratio, foot: Ratio) {
-  require size.equals(
-    @start_size.value()
-      .plus(foot.plus(@toe_room.mm.value()).minus(@start_last.mm.value()).over(@step.mm.value()))
-  )
-  claim foot.equals(@foot_mm(size))
+// How many millimeters too long or too short a size is for a foot.
+spec fn Scale.misfit(self, size: Fraction, foot: Length) -> Ratio {
+  foot.mm.value().distance(@foot_mm(size.value()))
+}
 
-  (start, step) = (@start_size.value(), @step.mm.value())
-  last = foot.plus(@toe_room.mm.value())
-  growth = last.minus(@start_last.mm.value())
+spec fn Scale.fits_better(self, size: Fraction, other: Fraction, foot: Length) -> Bool {
+  not @misfit(other, foot).at_most(@misfit(size, foot))
+}
 
-  // Each step undoes one operation, from the outermost inward.
-  ratio.undo_sum(size, start, growth.over(step))
-  ratio.undo_quotient(size.minus(start), growth, step)
-  ratio.undo_difference(size.minus(start).times(step), last, @start_last.mm.value())
-  ratio.undo_sum(
-    @start_last.mm.value().plus(size.minus(start).times(step)),
-    foot,
-    @toe_room.mm.value(),
-  )
+// Whether the fit either names `other`, or is strictly nearer to the foot than `other` is.
+spec fn Scale.names_or_beats(self, fit: Fit, other: Fraction, foot: Length) -> Bool {
+  match fit {
+    :size(size) | :too_short(size) | :too_long(size) =>
+      other == size or @fits_better(size, other, foot)
+    :tie(smaller, larger) =>
+      other == smaller or other == larger or @fits_better(smaller, other, foot)
+  }
+}
+
+// Whether a run that has this size serves the foot, counting half an interval past each of its
+// ends.
+spec fn Scale.reaches(self, size: Fraction, foot: Length) -> Bool {
+  any run in @sizes.runs {
+    run.offers(size)
+      and @foot_mm(run.low_limit()).at_most(foot.mm.value())
+      and foot.mm.value().at_most(@foot_mm(run.high_limit()))
+  }
+}
+
+spec fn Scale.is_below_every_size(self, foot: Length) -> Bool {
+  every size: Fraction {
+    if @sizes.offers(size) { not @foot_mm(size.value()).at_most(foot.mm.value()) }
+  }
+}
+
+spec fn Scale.is_above_every_size(self, foot: Length) -> Bool {
+  every size: Fraction {
+    if @sizes.offers(size) { not foot.mm.value().at_most(@foot_mm(size.value())) }
+  }
 }
 
 // Returns the foot that a size is made for.
@@ -63,4 +83,49 @@ pub fn Scale.exact_size(self, foot: Length) -> Fraction {
   size
 }
 
-pub fn Scale.fit(self, foot: Length) -> Fit { @sizes.fit(@exact_size(foot)) }
+// Chooses the size for a foot. These claims measure in millimeters of foot, and not in sizes.
+pub fn Scale.fit(self, foot: Length) -> Fit {
+  claim match result {
+    :size(size) | :too_short(size) | :too_long(size) => @sizes.offers(size)
+    :tie(smaller, larger) => @sizes.offers(smaller) and @sizes.offers(larger)
+  }
+
+  claim every other: Fraction {
+    if @sizes.offers(other) { @names_or_beats(result, other, foot) }
+  }
+
+  claim if result is :tie(smaller, larger) {
+    not at_most(larger, smaller) and @misfit(smaller, foot).equals(@misfit(larger, foot))
+  }
+
+  // A foot past an end of the scale gets the end size just when that size reaches it.
+  claim if result is :size(size) {
+    if @is_below_every_size(foot) or @is_above_every_size(foot) { @reaches(size, foot) }
+  }
+
+  claim if result is :too_short(smallest) {
+    @is_below_every_size(foot) and not @reaches(smallest, foot)
+  }
+
+  claim if result is :too_long(largest) {
+    @is_above_every_size(foot) and not @reaches(largest, foot)
+  }
+
+  exact = @exact_size(foot)
+  fit = @sizes.fit(exact)
+  prove every other: Fraction {
+    if @sizes.offers(other) { @names_or_beats(fit, other, foot) }
+  } by {
+    @beats_in_mm(exact, foot, fit, other)
+  }
+
+  proof @ends_in_mm(exact, foot)
+  proof {
+    match fit {
+      :size(size) | :too_short(size) | :too_long(size) => @reach_in_mm(exact, foot, size)
+      :tie(smaller, larger) => @nearness_in_mm(exact, foot, smaller, larger)
+    }
+  }
+
+  fit
+}

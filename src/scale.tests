@@ -33,3 +33,12 @@ test "matches the published formula, both ways" (hundredths: u16) {
   expect english().exact_size(foot) == size
   expect english().foot_for(size) == foot
 }
+
+test "the end sizes reach a twelfth of an inch outward, and no further" {
+  hair = Fraction(1, Int.max_value())
+  (shortest, longest) = (inches(95, 12), inches(153, 12))
+  expect english().fit(shortest) == :size(Fraction(1))
+  expect english().fit(Length { mm: shortest.mm.minus(hair) }) == :too_short(Fraction(1))
+  expect english().fit(longest) == :size(Fraction(15))
+  expect english().fit(Length { mm: longest.mm.plus(hair) }) == :too_long(Fraction(15))
+}

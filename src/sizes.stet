@@ -16,9 +16,7 @@ pub spec fn Sizes.offers(self, size: Fraction) -> Bool {
   any run in @runs { run.offers(size) }
 }
 
-spec fn distance(a: Fraction, b: Fraction) -> Ratio {
-  if at_most(b, a) { a.value().minus(b.value()) } else { b.value().minus(a.value()) }
-}
+pub spec fn distance(a: Fraction, b: Fraction) -> Ratio { a.value().distance(b.value()) }
 
 // Whether `size` is strictly nearer to `exact` than `other` is.
 spec fn is_nearer(exact: Fraction, size: Fraction, other: Fraction) -> Bool {
@@ -28,7 +26,7 @@ spec fn is_nearer(exact: Fraction, size: Fraction, other: Fraction) -> Bool {
 spec fn is_same(a: Fraction, b: Fraction) -> Bool { at_most(a, b) and at_most(b, a) }
 
 // Whether the fit either names `other`, or is strictly nearer to `exact` than `other` is.
-spec fn names_or_beats(fit: Fit, exact: Fraction, other: Fraction) -> Bool {
+pub spec fn names_or_beats(fit: Fit, exact: Fraction, other: Fraction) -> Bool {
   match fit {
     :size(size) | :too_short(size) | :too_long(size) =>
       is_same(other, size) or is_nearer(exact, size, other)

@@ -1,0 +1,123 @@
+part of scale
+
+// Works back from a size to its foot.
+proof fn Scale.undo_sizing(self, size: Ratio, foot: Ratio) {
+  require size.equals(
+    @start_size.value()
+      .plus(foot.plus(@toe_room.mm.value()).minus(@start_last.mm.value()).over(@step.mm.value()))
+  )
+  claim foot.equals(@foot_mm(size))
+
+  (start, step) = (@start_size.value(), @step.mm.value())
+  last = foot.plus(@toe_room.mm.value())
+  growth = last.minus(@start_last.mm.value())
+
+  // Each step undoes one operation, from the outermost inward.
+  ratio.undo_sum(size, start, growth.over(step))
+  ratio.undo_quotient(size.minus(start), growth, step)
+  ratio.undo_difference(size.minus(start).times(step), last, @start_last.mm.value())
+  ratio.undo_sum(
+    @start_last.mm.value().plus(size.minus(start).times(step)),
+    foot,
+    @toe_room.mm.value(),
+  )
+}
+
+// The feet of two sizes are one step apart for each size between them.
+proof fn Scale.gap_in_mm(self, a: Ratio, b: Ratio) {
+  claim @foot_mm(a).minus(@foot_mm(b)).equals(a.minus(b).times(@step.mm.value()))
+
+  (start, step, last) = (@start_size.value(), @step.mm.value(), @start_last.mm.value())
+  (past_a, past_b) = (a.minus(start), b.minus(start))
+  (growth_a, growth_b) = (past_a.times(step), past_b.times(step))
+  (last_a, last_b) = (last.plus(growth_a), last.plus(growth_b))
+  gap = a.minus(b).times(step)
+
+  // Each pair of steps follows one operation, from the innermost outward.
+  ratio.shifted_gap(a, b, start)
+  ratio.stretched_gap(past_a, past_b, step)
+  ratio.same_product(growth_a.minus(growth_b), past_a.minus(past_b), step, a.minus(b), step)
+  ratio.shifted_gap(growth_a, growth_b, last)
+  ratio.equality_chains(last_a.minus(last_b), growth_a.minus(growth_b), gap)
+  ratio.shifted_gap(last_a, last_b, @toe_room.mm.value())
+  ratio.equality_chains(@foot_mm(a).minus(@foot_mm(b)), last_a.minus(last_b), gap)
+}
+
+// In the rest, `exact` is the size that's made for `foot`. Each turns a fact about sizes into one
+// about millimeters.
+
+proof fn Scale.order_in_mm(self, exact: Fraction, foot: Length, size: Ratio) {
+  require foot.mm.equals(@foot_mm(exact.value()))
+  claim @foot_mm(size).at_most(foot.mm.value()) == size.at_most(exact.value())
+  claim foot.mm.value().at_most(@foot_mm(size)) == exact.value().at_most(size)
+  claim foot.mm.value()
+    .distance(@foot_mm(size))
+    .equals(exact.value().distance(size).times(@step.mm.value()))
+
+  made_for = @foot_mm(size)
+  @gap_in_mm(exact.value(), size)
+  ratio.same_difference(
+    exact.value().minus(size).times(@step.mm.value()),
+    @foot_mm(exact.value()),
+    made_for,
+    foot.mm.value(),
+    made_for,
+  )
+  ratio.stretch_gap(foot.mm.value(), made_for, exact.value(), size, @step.mm.value())
+}
+
+proof fn Scale.nearness_in_mm(self, exact: Fraction, foot: Length, a: Fraction, b: Fraction) {
+  require foot.mm.equals(@foot_mm(exact.value()))
+  claim @misfit(a, foot).at_most(@misfit(b, foot))
+    == sizes.distance(exact, a).at_most(sizes.distance(exact, b))
+  claim @misfit(b, foot).at_most(@misfit(a, foot))
+    == sizes.distance(exact, b).at_most(sizes.distance(exact, a))
+
+  (to_a, to_b, step) = (sizes.distance(exact, a), sizes.distance(exact, b), @step.mm.value())
+  @order_in_mm(exact, foot, a.value())
+  @order_in_mm(exact, foot, b.value())
+  ratio.same_order(@misfit(a, foot), @misfit(b, foot), to_a.times(step), to_b.times(step))
+  ratio.stretch_order(to_a, to_b, step)
+  ratio.stretch_order(to_b, to_a, step)
+}
+
+proof fn Scale.beats_in_mm(self, exact: Fraction, foot: Length, fit: Fit, other: Fraction) {
+  require foot.mm.equals(@foot_mm(exact.value())), sizes.names_or_beats(fit, exact, other)
+  claim @names_or_beats(fit, other, foot)
+
+  match fit {
+    :size(size) | :too_short(size) | :too_long(size) => {
+      fraction.equal_by_value(other, size)
+      @nearness_in_mm(exact, foot, size, other)
+    }
+    :tie(smaller, larger) => {
+      fraction.equal_by_value(other, smaller)
+      fraction.equal_by_value(other, larger)
+      @nearness_in_mm(exact, foot, smaller, other)
+    }
+  }
+}
+
+proof fn Scale.ends_in_mm(self, exact: Fraction, foot: Length) {
+  require foot.mm.equals(@foot_mm(exact.value()))
+  claim every size: Fraction {
+    @foot_mm(size.value()).at_most(foot.mm.value()) == at_most(size, exact)
+      and foot.mm.value().at_most(@foot_mm(size.value())) == at_most(exact, size)
+  } by {
+    @order_in_mm(exact, foot, size.value())
+  }
+}
+
+proof fn Scale.reach_in_mm(self, exact: Fraction, foot: Length, size: Fraction) {
+  require foot.mm.equals(@foot_mm(exact.value()))
+  claim @reaches(size, foot) == any run in @sizes.runs { run.offers(size) and run.is_near(exact) }
+
+  prove every run in @sizes.runs {
+    run.is_near(exact)
+      == (@foot_mm(run.low_limit()).at_most(foot.mm.value())
+        and foot.mm.value().at_most(@foot_mm(run.high_limit())))
+  } by {
+    @order_in_mm(exact, foot, run.low_limit())
+    @order_in_mm(exact, foot, run.high_limit())
+  }
+}
