@@ -66,6 +66,8 @@ Proved, for fractions of any size:
   nearer than all the rest.
 - A foot is off the scale just when it's past the smallest or largest size, and more than half an
   interval outside each range in `sizes` that has that size.
+- `convert` takes every size on offer that has room for a foot, and no other, and sizes the very
+  foot that it's made for. If the other scale has a size for that same foot, it's the one chosen.
 - A width is only named if the table gives that label, and no other, for the size and the girth.
   Where the table gives just one label, it's named.
 

@@ -4,6 +4,7 @@ import system
 import unicode
 import ./length { Length }
 import ./numbers
+import ./ratio
 import ./report { Foot }
 import ./scale { Scale }
 import ./scale_file
@@ -64,6 +65,20 @@ fn find_scale(scales: [Scale], name: Str) -> Scale {
 
 // A conversion goes by way of the foot, so that each scale adds its own toe room.
 fn convert(source: Scale, written_size: Str, targets: [Scale], girth: Length?) -> Text {
+  // Every size on offer is converted, unless its last leaves no room for a foot.
+  claim succeeds
+    == (numbers.parse(with_plain_spaces(written_size)) is some(given)
+      and source.sizes.offers(given)
+      and source.foot_mm(given.value()).top > 0)
+
+  // The size that's converted is the one that was given.
+  claim before report.conversion(from, converted, to, foot) {
+    numbers.parse(with_plain_spaces(written_size)) == converted
+      and from == source
+      and to == targets
+      and foot.girth == girth
+  }
+
   size = numbers.parse(with_plain_spaces(written_size)) else fail Failure.bad_argument(
     "the size has to be a number such as 8.5, but it's '{written_size}'"
   )
@@ -73,6 +88,7 @@ fn convert(source: Scale, written_size: Str, targets: [Scale], girth: Length?) -
   }
 
   length = source.foot_for(size)
+  proof ratio.same_sign(length.mm.value(), source.foot_mm(size.value()))
   if not length.mm.is_positive() {
     fail Failure.bad_scales("{source.name} leaves no room for a foot in size {numbers.mixed(size)}")
   }

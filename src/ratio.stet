@@ -52,6 +52,11 @@ pub proof fn same_floor(a: Ratio, b: Ratio) {
   order_chains(whole(b.floor()), b, a)
 }
 
+pub proof fn same_sign(a: Ratio, b: Ratio) {
+  require a.equals(b)
+  claim (a.top > 0) == (b.top > 0)
+}
+
 pub proof fn order_chains(a: Ratio, b: Ratio, c: Ratio) {
   require a.at_most(b), b.at_most(c)
   claim a.at_most(c)

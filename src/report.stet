@@ -42,6 +42,10 @@ fn length_text(length: Length) -> Text { "{length.text_in(:millimeter)} ({length
 
 // Says which size is being converted, and then sizes the foot that it's made for.
 pub fn conversion(source: Scale, size: Fraction, targets: [Scale], foot: Foot) -> Text {
+  proved require source.sizes.offers(size)
+  proved require foot.length.mm.equals(source.foot_mm(size.value()))
+  claim before sizes_for(scales, sized) { scales == targets and sized == foot }
+
   "From: {printf.replace_control_chars(source.name)} {mixed(size)}\n{sizes_for(targets, foot)}"
 }
 

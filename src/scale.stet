@@ -18,7 +18,7 @@ pub data Scale {
 } where step.mm.is_positive()
 
 // The last grows by a step for each size past the start, and the foot is that less the toe room.
-spec fn Scale.foot_mm(self, size: Ratio) -> Ratio {
+pub spec fn Scale.foot_mm(self, size: Ratio) -> Ratio {
   growth = size.minus(@start_size.value()).times(@step.mm.value())
   @start_last.mm.value().plus(growth).minus(@toe_room.mm.value())
 }
@@ -98,6 +98,11 @@ pub fn Scale.fit(self, foot: Length) -> Fit {
     not at_most(larger, smaller) and @misfit(smaller, foot).equals(@misfit(larger, foot))
   }
 
+  // The foot that a size is made for gets that size, and is never refused or called a tie.
+  claim every size: Fraction {
+    if @sizes.offers(size) and foot.mm.equals(@foot_mm(size.value())) { result == :size(size) }
+  }
+
   // A foot past an end of the scale gets the end size just when that size reaches it.
   claim if result is :size(size) {
     if @is_below_every_size(foot) or @is_above_every_size(foot) { @reaches(size, foot) }
@@ -119,6 +124,13 @@ pub fn Scale.fit(self, foot: Length) -> Fit {
     @beats_in_mm(exact, foot, fit, other)
   }
 
+  prove every size: Fraction {
+    if foot.mm.equals(@foot_mm(size.value())) { size == exact }
+  } by {
+    @order_in_mm(exact, foot, size.value())
+    fraction.equal_by_value(size, exact)
+  }
+
   proof @ends_in_mm(exact, foot)
   proof {
     match fit {
@@ -128,4 +140,33 @@ pub fn Scale.fit(self, foot: Length) -> Fit {
   }
 
   fit
+}
+
+// A size is converted by finding its foot on one scale, and then sizing that foot on the other.
+pub proof fn conversion_keeps_the_foot(source: Scale, size: Fraction, target: Scale) {
+  claim target.foot_mm(target.exact_size(source.foot_for(size)).value())
+    .equals(source.foot_mm(size.value()))
+
+  foot = source.foot_for(size)
+  ratio.equality_chains(
+    target.foot_mm(target.exact_size(foot).value()),
+    foot.mm.value(),
+    source.foot_mm(size.value()),
+  )
+}
+
+// If the target has a size that's made for the very same foot, that size is given, and no tie. So
+// converting it back gives the first size again, and a scale converts to itself unchanged.
+pub proof fn conversion_finds_a_twin(source: Scale, size: Fraction, target: Scale, twin: Fraction) {
+  require target.sizes.offers(twin)
+  require target.foot_mm(twin.value()).equals(source.foot_mm(size.value()))
+  claim if source.foot_for(size) returns foot {
+    if target.fit(foot) returns fit { fit == :size(twin) }
+  }
+
+  ratio.equality_chains(
+    source.foot_for(size).mm.value(),
+    source.foot_mm(size.value()),
+    target.foot_mm(twin.value()),
+  )
 }

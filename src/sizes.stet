@@ -176,6 +176,8 @@ pub fn Sizes.fit(self, exact: Fraction) -> Fit {
     not at_most(larger, smaller) and distance(exact, smaller).equals(distance(exact, larger))
   }
 
+  claim if @offers(exact) { result == :size(exact) }
+
   // A foot past an end of the scale is refused, unless a run that has the end size is near it.
   claim match result {
     :size(size) => not @is_too_short(size, exact) and not @is_too_long(size, exact)
@@ -187,6 +189,7 @@ pub fn Sizes.fit(self, exact: Fraction) -> Fit {
   match (@at_or_below(exact), @at_or_above(exact)) {
     (some(below), some(above)) => {
       fit = nearer(exact, below, above)
+      proof fraction.equal_by_value(below, exact)
       prove every other: Fraction {
         if @offers(other) { names_or_beats(fit, exact, other) }
       } by {
