@@ -1,5 +1,6 @@
 // These tests run the real main on a simulated machine, with the scales that come with it.
 import server/scenarios { CommandResult, run_command, write_file }
+import ./fraction { Fraction }
 
 const shipped: Str = embed "../scales.txt"
 
@@ -116,5 +117,126 @@ test "a conversion that the file makes meaningless is refused" with scenarios {
     expect run_command("convert 1 A A -s mine")
       == refusal(1, "A leaves no room for a foot in size 1")
     expect run_command("convert 5 A -s mine") == refusal(1, "there's no other scale to convert to")
+  })
+}
+
+// The model has no fractions. It counts sizes in halves, and lengths in ticks of 1/240 mm, and it
+// looks at every size on offer.
+const ticks_per_mm = 240
+
+table ModelUnit | ticks_per_twelfth: Int {
+  mm            | 20
+  cm            | 200
+  inch          | 508
+}
+
+type Small = Int where 0 <= it <= 12
+
+data ModelScale {
+  unit: ModelUnit,
+  first_size: Small,
+  start_offset: Small,
+  last_offset: Small,
+  step_offset: Small,
+  room_twelfths: Small,
+  extra_sizes: Small,
+  has_halves: Bool,
+}
+
+// The offsets keep each scale near a real one, so that two of them often overlap.
+fn ModelScale.twelfths(self, about_mm: Int, offset: Int) -> Int {
+  about_mm * ticks_per_mm / @unit.ticks_per_twelfth + offset
+}
+
+fn ModelScale.start_halves(self) -> Int { 2 * @first_size + @start_offset }
+fn ModelScale.last_twelfths(self) -> Int { @twelfths(260, @last_offset) }
+fn ModelScale.step_twelfths(self) -> Int { @twelfths(5, @step_offset) }
+
+fn ModelScale.interval(self) -> Int {
+  if @has_halves { 1 } else { 2 }
+}
+
+fn ModelScale.offered(self) -> List<Int> {
+  List.filled_by(@extra_sizes + 1, at => 2 * (@first_size + 1) + at * @interval())
+}
+
+fn ModelScale.foot_ticks(self, halves: Int) -> Int {
+  growth = (halves - @start_halves()) * @step_twelfths()
+  (2 * (@last_twelfths() - @room_twelfths) + growth) * @unit.ticks_per_twelfth / 2
+}
+
+fn ModelScale.reach_ticks(self) -> Int { (@foot_ticks(@interval()) - @foot_ticks(0)) / 2 }
+
+// Each size has a width of its own for a girth of 240 mm, so a width from the wrong row would show.
+fn ModelScale.text(self, name: Str) -> Text {
+  offered = @offered()
+  rows = offered.map(halves => "widths {halves}/2 = {name}{halves}: 24 cm\n")
+  """
+    [{name}]
+    unit = {if @unit is :inch { "in" } else { @unit.name }}
+    start = size {@start_halves()}/2 at {@last_twelfths()}/12
+    step = {@step_twelfths()}/12
+    toe room = {@room_twelfths}/12
+    sizes = {offered[0]}/2 to {offered[offered.size - 1]}/2 by {@interval()}/2
+    {rows.join("")}
+    """
+}
+
+fn size_text(halves: Int) -> Text {
+  if halves % 2 == 0 { "{halves / 2}" } else { "{halves / 2} 1/2" }
+}
+
+// Returns the scale, the size and the width of each row that this foot should get.
+fn ModelScale.rows(self, name: Str, foot: Int) -> List<Text> {
+  offered = @offered()
+  (smallest, largest) = (offered[0], offered[offered.size - 1])
+  if foot < @foot_ticks(smallest) - @reach_ticks() {
+    return ["{name}|too short: sizes start at {size_text(smallest)}|none: no size fits"]
+  }
+
+  if foot > @foot_ticks(largest) + @reach_ticks() {
+    return ["{name}|too long: sizes end at {size_text(largest)}|none: no size fits"]
+  }
+
+  least = offered.map(halves => (@foot_ticks(halves) - foot).abs()).min()
+  nearest = offered.filter(halves => (@foot_ticks(halves) - foot).abs() == least)
+  mark = if nearest.size > 1 { " (tie)" } else { "" }
+  nearest.map(halves => "{name}|{size_text(halves)}{mark}|{name}{halves}")
+}
+
+// Runs a command, and returns the same columns of what it prints, having checked the foot.
+fn printed_rows(command: Str, foot: Int) -> List<Text> {
+  ended = run_command("{command} --girth 240mm --scales mine")
+  expect ended.exit_code == 0 and ended.stderr == ""
+  (heading, some(rest)) = ended.stdout.cut_text("\n\n") else panic("a blank line ends the heading")
+  expect heading.contains("Foot length: {length_of(foot).text_in(:millimeter)} (")
+  rest.lines()[1..].map(line => {
+    cells = line.split_text("  ").filter(cell => not cell.is_empty()).map(cell => cell.trim())
+    "{cells[0]}|{cells[1]}|{cells[3]}"
+  })
+}
+
+fn length_of(ticks: Int) -> Length { Length { mm: Fraction(ticks, ticks_per_mm) } }
+
+test "a conversion matches the model" (a: ModelScale, b: ModelScale, pick: Small) with scenarios {
+  halves = a.offered()[pick % a.offered().size]
+  foot = a.foot_ticks(halves)
+  with_tool(() => {
+    write_file("mine", a.text("A") + b.text("B"))
+    expect printed_rows(each("convert {halves}/2 A", "convert {halves}/2 A B"), foot)
+      == b.rows("B", foot)
+    expect printed_rows("convert {halves}/2 A A", foot) == ["A|{size_text(halves)}|A{halves}"]
+  })
+}
+
+test "a foot near a midpoint matches the model" (a: ModelScale, b: ModelScale, pick: Small)
+    with scenarios {
+  middle = a.foot_ticks(a.offered()[pick % a.offered().size]) + each(-1, 1) * a.reach_ticks()
+  with_tool(() => {
+    write_file("mine", a.text("A") + b.text("B"))
+    for foot in middle - 1..=middle + 1 {
+      expect printed_rows("foot {foot}/{ticks_per_mm}mm", foot)
+        == a.rows("A", foot) + b.rows("B", foot)
+    }
   })
 }
