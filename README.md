@@ -70,6 +70,8 @@ Proved, for fractions of any size:
   foot that it's made for. If the other scale has a size for that same foot, it's the one chosen.
 - A width is only named if the table gives that label, and no other, for the size and the girth.
   Where the table gives just one label, it's named.
+- The reason for a missing width is the true one: no table, no row for the size, no girth, a girth
+  that's below, above or between the size's widths, or several labels, which are all listed.
 
-Only tested: reading numbers, units and the file, how the commands join the steps above, which
-reason is given for a missing width, and all that's printed.
+Only tested: reading numbers, units and the file, how the commands join the steps above, and all
+that's printed.

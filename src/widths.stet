@@ -3,7 +3,7 @@ import ./fraction { Fraction, at_most }
 import ./length { Length }
 
 // A range that includes both of its ends.
-pub data Span { low: Fraction, high: Fraction }
+pub data Span { low: Fraction, high: Fraction } where low.is_at_most(high)
 
 fn Span.has(self, value: Fraction) -> Bool {
   claim result == (at_most(@low, value) and at_most(value, @high))
@@ -37,6 +37,24 @@ spec fn covers(band: Band, size: Fraction, girth: Length) -> Bool {
 // Whether the table has this label for the size and the girth.
 spec fn gives(bands: [Band], size: Fraction, girth: Length, label: Str) -> Bool {
   any band in bands { covers(band, size, girth) and band.label == label }
+}
+
+spec fn has_row(bands: [Band], size: Fraction) -> Bool {
+  any band in bands { is_for_size(band, size) }
+}
+
+// Whether this size has a width that starts above the girth.
+spec fn has_wider(bands: [Band], size: Fraction, girth: Length) -> Bool {
+  any band in bands {
+    is_for_size(band, size) and not at_most(band.girths_mm.low, girth.mm)
+  }
+}
+
+// Whether this size has a width that ends below the girth.
+spec fn has_narrower(bands: [Band], size: Fraction, girth: Length) -> Bool {
+  any band in bands {
+    is_for_size(band, size) and not at_most(girth.mm, band.girths_mm.high)
+  }
 }
 
 fn labels_for(bands: [Band], size: Fraction, girth: Length) -> List<Text> {
@@ -85,7 +103,26 @@ pub fn look_up(bands: [Band], size: Fraction, girth: Length?) -> Width {
     girth is some(given)
       and labels.size > 1
       and labels[0] != labels[1]
-      and every label in labels { gives(bands, size, given, label) }
+      and (every label in labels { gives(bands, size, given, label) })
+      and every band in bands {
+        if covers(band, size, given) { labels.has(band.label) }
+      }
+  }
+
+  // Each reason is true. The last three are only given when no width covers the girth, as above.
+  claim (result is :no_table) == bands.is_empty()
+  claim (result is :size_not_in_table) == (not bands.is_empty() and not has_row(bands, size))
+  claim (result is :no_girth) == (has_row(bands, size) and girth is none)
+  claim if result is :too_narrow {
+    girth is some(given) and has_wider(bands, size, given) and not has_narrower(bands, size, given)
+  }
+
+  claim if result is :too_wide {
+    girth is some(given) and has_narrower(bands, size, given) and not has_wider(bands, size, given)
+  }
+
+  claim if result is :between_widths {
+    girth is some(given) and has_narrower(bands, size, given) and has_wider(bands, size, given)
   }
 
   if bands.is_empty() { return :no_table }

@@ -32,3 +32,47 @@ test "a half size doesn't borrow the row of a neighbor" {
 test "two cells that agree aren't ambiguous" {
   expect look_up(chart() + chart(), Fraction(8), girth(235)) == :named("E")
 }
+
+// With so few values, generated cells often overlap, touch or leave a gap.
+type Few = Int where 0 <= it <= 3
+type Label = narrow | medium | wide
+data Cell { size: Few, extra_sizes: Few, low: Few, extra_girths: Few, label: Label }
+
+fn Cell.sizes(self) -> List<Int> { List.filled_by(@extra_sizes + 1, at => @size + at) }
+fn Cell.girths(self) -> List<Int> { List.filled_by(@extra_girths + 1, at => 2 * @low + at) }
+
+// The model lists every size and girth of each cell.
+fn model(cells: [Cell], size: Int, mm: Int?) -> Width {
+  if cells.is_empty() { return :no_table }
+  row = cells.filter(cell => cell.sizes().has(size))
+  if row.is_empty() { return :size_not_in_table }
+  measured = mm else return :no_girth
+
+  var labels = List<Text>()
+  for cell in row {
+    if cell.girths().has(measured) { labels.push_unique(cell.label.name) }
+  }
+
+  if labels.size > 1 { return :ambiguous(labels) }
+  if labels is [label] { return :named(label) }
+
+  listed = row.flat_map(cell => cell.girths()).sorted()
+  if measured < listed[0] { return :too_narrow }
+  if measured > listed[listed.size - 1] { :too_wide } else { :between_widths }
+}
+
+test "every size and girth of a small table matches the model" (generated: List<Cell>) {
+  cells = generated.first_items(5)
+  bands = cells.map(cell => Band {
+    sizes: span(cell.size, cell.size + cell.extra_sizes),
+    girths_mm: span(2 * cell.low, 2 * cell.low + cell.extra_girths),
+    label: cell.label.name,
+  })
+
+  for size in -1..=7 {
+    expect look_up(bands, Fraction(size), none) == model(cells, size, none)
+    for mm in -1..=10 {
+      expect look_up(bands, Fraction(size), girth(mm)) == model(cells, size, mm)
+    }
+  }
+}
