@@ -30,6 +30,8 @@
 - Each size of a tie gets its own width.
 - A tie, a missing width and a foot that's off a scale are all answers, and exit with 0.
 - One mistake anywhere in the file stops the command. The first that's found is reported.
+- A line ends with LF or CR LF. Any other line break in the middle of one, such as a lone CR, is a
+  mistake, even in a comment.
 - Scale names and keys ignore case, and two scales can't share a name.
 - Measurements and steps have to be above 0. Toe room may be 0, but no length may be negative.
 - The ranges in `sizes` may overlap and be in any order, and each has to land on its last size.

@@ -15,10 +15,19 @@ pub fn with_plain_spaces(text: Str) -> Text {
   plain.words().list().join(" ")
 }
 
+// Many editors start a new line at these too, so what follows one may look like a line of its own.
+fn has_inner_break(line: Str) -> Bool {
+  unicode.trim(line).chars.any(char => char is '\u{b}'..='\r' | '\u{85}' | '\u{2028}' | '\u{2029}')
+}
+
 pub fn parse(text: Str) -> List<Section> {
   var sections = List<Section>()
   for index, written in text.trim_prefix("\u{feff}").lines() {
     line = index + 1
+    if has_inner_break(written) {
+      fail Mistake { line, message: "this line has an unusual line break in it: retype that break" }
+    }
+
     content = with_plain_spaces(written.cut('#').0)
     if content.is_empty() { continue }
 

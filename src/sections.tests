@@ -7,3 +7,14 @@ test "comments, blank lines, odd spaces and a byte-order mark are ignored" {
 
 expect parse("\nunit = mm") fails Mistake { line: 2, .. }
 expect parse(each("[UK]\nunit mm", "[UK]\n[EU", "[UK]\n[ ]")) fails Mistake { line: 2, .. }
+
+test "a line can't hide behind a line break of another kind" {
+  line_break = each("\r", "\u{b}", "\u{c}", "\u{85}", "\u{2028}", "\u{2029}")
+  expect parse("[UK]\n{each("# Note", "step = 1")}{line_break}widths 8 = E: 9") fails Mistake {
+    line: 2,
+    ..,
+  }
+
+  // At either end of a line, it hides nothing.
+  expect parse("{line_break}[UK] # Note {line_break} \n") == [Section { line: 1, name: "UK" }]
+}
