@@ -1,3 +1,5 @@
+import ./model_reader
+
 const valid = """
   [UK]
   unit = in
@@ -69,13 +71,83 @@ test "each mistake is reported with its line" {
   expect after("260 mm", "260 mm\n[uk]") == "8: there's already a scale named uk"
 }
 
-test "a damaged file is read, or is refused at one of its lines" (position: u16, byte: u8?) {
-  var damaged = copy valid.bytes
-  at = Int(position) % damaged.size
-  if byte is some(changed) { damaged[at] = changed } else { damaged.truncate(at) }
-  text = damaged.utf8_lossy()
-  _ = parse(text) catch e {
+// Expects the very scales that the model reads, or a refusal at a line that it can't read either.
+fn expect_as_model(text: Str) {
+  reading = model_reader.read_file(text)
+  scales = parse(text) catch e {
     expect 1 <= e.line <= text.lines().size
+    expect reading.bad_lines.has(e.line)
     return
+  }
+
+  expect reading == model_reader.Reading { scales }
+}
+
+// A second scale lets damage merge two of them, and a second row lets it lose one.
+const two_scales = """
+  {valid}
+  [UK2] # Made up
+  Widths 9 = A: 23 to 24; B: 250mm to 255; A: 26
+  sizes = -1 to 9
+  toe room = 0
+  start = size 1 at 2 in
+  step = .5
+  unit = cm
+  widths 9 = C: 27
+  """
+
+test "the model reads the files that are about to be damaged" {
+  expect model_reader.read_file(two_scales).scales.map(scale => scale.bands.size) == [2, 4]
+  expect_as_model(each(valid, two_scales))
+}
+
+const typos = [
+  "", " ", "\n", "\r", "#", ";", ":", "=", "[", "]", "-", ".", ",", "/", "0", "7", "½", "x",
+]
+
+test "every slip of one character is read as the model reads it" {
+  chars = two_scales.char_list().map(char => "{char}")
+  typo = each(typos)
+  for at in 0..chars.size {
+    before = chars[..at].join("")
+    expect_as_model(before + typo + chars[at..].join(""))
+    expect_as_model(before + typo + chars[at + 1..].join(""))
+  }
+}
+
+test "a line that's dropped, repeated or moved is read as the model reads it" {
+  lines = two_scales.lines()
+  is_repeated = each(true, false)
+  for at, line in lines {
+    var others = copy lines
+    others.remove(at)
+    expect_as_model(others.join("\n"))
+    for place in 0..lines.size {
+      var edited = copy (if is_repeated { lines } else { others })
+      edited.insert(place, line)
+      expect_as_model(edited.join("\n"))
+    }
+  }
+}
+
+test "a word that's dropped or changed is read as the model reads it" {
+  words = two_scales.split_text(" ")
+  word = each("", "to", "by", "at", "size", "widths", "mm", "in", "1/2", "9 to", "to 9", "by 1")
+  for at in 0..words.size {
+    var edited = copy words
+    edited[at] = word
+    expect_as_model(edited.join(" "))
+  }
+}
+
+data Damage { position: u16, byte: u8? }
+
+test "a damaged file is read as the model reads it" (first: Damage, more: List<Damage>) {
+  var damaged = copy each(valid, two_scales).bytes
+  for damage in [first] + more.first_items(2) {
+    if damaged.is_empty() { return }
+    at = Int(damage.position) % damaged.size
+    if damage.byte is some(changed) { damaged[at] = changed } else { damaged.truncate(at) }
+    expect_as_model(damaged.utf8_lossy())
   }
 }

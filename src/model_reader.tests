@@ -1,0 +1,198 @@
+// A second reader for the file of scales, which says what the real one should make of any text. It
+// follows README.md, and uses none of the real reader's code: it matches whole words, and knows a
+// number by its shape.
+import big { Integer }
+import unicode
+import ./fraction { Fraction }
+import ./length { Length }
+import ./runs { Run }
+import ./scale { Scale }
+import ./sizes { Sizes }
+import ./widths { Band, Span }
+
+// The scales only count if there are no bad lines.
+pub data Reading { scales: List<Scale> = [], bad_lines: List<Int> = [] }
+
+data Line { number: Int, key: List<Text>, value: Text }
+data Block { number: Int, name: Text, lines: List<Line> = [] }
+
+fn words(text: Str) -> List<Text> { text.words().map(word => Text(word)) }
+
+const signs = "½⅓⅔¼¾⅙⅚⅛⅜⅝⅞"
+const sign_twenty_fourths = [12, 8, 16, 6, 18, 4, 20, 3, 9, 15, 21]
+
+fn digits(text: Str) -> Fraction {
+  Fraction.whole(Integer.parse_decimal(text) else panic("these are digits"))
+}
+
+fn number(written: [Text]) -> Fraction? {
+  text = written.join(" ")
+  var shape = "", runs = List<Text>()
+  for char in text.trim_prefix("-").chars {
+    if signs.char_list().find(char) is some(at) {
+      shape.add(" 9/9 ")
+      runs.append(["{sign_twenty_fourths[at]}", "24"])
+    } else if not char.is_digit() {
+      shape.push_char(char)
+    } else if shape.ends_with("9") {
+      runs[runs.size - 1].push_char(char)
+    } else {
+      shape.add("9")
+      runs.push("{char}")
+    }
+  }
+
+  parts = runs.map(run => digits(run))
+  magnitude = match words(shape).join(" ") {
+    "9" => parts[0]
+    ".9" | "9.9" => digits(runs.join("")).over(digits("1" + "0".repeat(runs[runs.size - 1].size)))
+    "9/9" if parts[1].is_positive() => parts[0].over(parts[1])
+    "9 9/9" if parts[1].is_below(parts[2]) => parts[0].plus(parts[1].over(parts[2]))
+    else => return none
+  }
+
+  if text.starts_with("-") { magnitude.times(Fraction(-1)) } else { magnitude }
+}
+
+table mm_per(symbol: Str) -> Fraction? {
+  "mm" => Fraction(1)
+  "cm" => Fraction(10)
+  "in" => Fraction(127, 5)
+  else => none
+}
+
+fn own_unit(written: [Text]) -> Fraction? { mm_per(written.join(" ").last_bytes(2)) }
+
+fn length(written: [Text], unit: Fraction) -> Length? {
+  text = written.join(" ")
+  amount = try number(words(if own_unit(written) is none { text } else { text[..text.size - 2] }))
+  if amount.is_negative() { return none }
+  Length { mm: amount.times(own_unit(written) else unit) }
+}
+
+// Returns the words on each side of `word`. If it isn't there, both sides are all the words.
+fn sides(written: [Text], word: Str) -> (List<Text>, List<Text>) {
+  at = written.find_where(other => other == word) else return (copy written, copy written)
+  (copy written[..at], copy written[at + 1..])
+}
+
+fn span(low: Fraction, high: Fraction) -> Span? {
+  if high.is_below(low) { none } else { Span { low, high } }
+}
+
+fn size_span(written: [Text]) -> Span? {
+  (low, high) = sides(written, "to")
+  span(try number(low), try number(high))
+}
+
+fn run(written: [Text]) -> Run? {
+  (range, interval) = sides(written, "by")
+  ends = try size_span(range)
+  Run.of(ends.low, ends.high, if written.has("by") { try number(interval) } else { Fraction(1) })
+}
+
+fn band(row: [Text], cell: Str, scale_unit: Fraction) -> Band? {
+  [label, girths] = cell.split(':').list() else return none
+  if label.is_blank() { return none }
+  (low, high) = sides(words(girths), "to")
+  unit = own_unit(low) else own_unit(high) else scale_unit
+  girths_mm = try span(try length(low, unit)?.mm, try length(high, unit)?.mm)
+  Band { sizes: try size_span(row), girths_mm, label: label.trim() }
+}
+
+// Returns what `read_part` makes of each part of a list, or none unless it can read them all.
+fn each_part<T>(value: Str, read_part: fn(Str) -> T?) -> List<T>? {
+  var items = List<T>()
+  for part in value.split(';') { items.push(try read_part(part)) }
+  items
+}
+
+fn Reading.add_scale(edit self, block: Block) {
+  unit = block.lines.first_where(line => line.key == ["unit"]).map(line => line.value) else ""
+  mm = mm_per(unit) else Fraction(1)
+  var seen = Set<Text>(), bands = List<Band>(), runs: List<Run>? = none
+  var size: Fraction? = none, last: Length? = none, step: Length? = none, room: Length? = none
+
+  for line in block.lines {
+    written = words(line.value)
+    is_good = match line.key {
+      ["widths", _, ..] => {
+        row = each_part(line.value, cell => band(line.key[1..], cell, mm))
+        bands.append(row else [])
+        row is not none
+      }
+      _ if not seen.add(line.key.join(" ")) => false
+      ["unit"] => mm_per(line.value) is not none
+      ["start"] if written.has("at") and written[0] == "size" => {
+        (before, after) = sides(written[1..], "at")
+        size = number(before)
+        last = length(after, mm)
+        size is not none and last is not none
+      }
+      ["step"] => {
+        step = length(written, mm)
+        step is some(found) and found.mm.is_positive()
+      }
+      ["toe", "room"] => {
+        room = length(written, mm)
+        room is not none
+      }
+      ["sizes"] => {
+        runs = each_part(line.value, part => run(words(part)))
+        runs is not none
+      }
+      else => false
+    }
+
+    if not is_good { @bad_lines.push(line.number) }
+  }
+
+  if not ["unit", "start", "step", "toe room", "sizes"].all(key => seen.has(key)) {
+    @bad_lines.push(block.number)
+  }
+
+  if @bad_lines.is_empty()
+      and (size, last, step, room, runs)
+        is (some(start_size), some(start_last), some(growth), some(toe_room), some(all)) {
+    sizes = Sizes { runs: all }
+    @scales.push(Scale {
+      name: block.name,
+      start_size,
+      start_last,
+      step: growth,
+      toe_room,
+      sizes,
+      bands,
+    })
+  }
+}
+
+const other_breaks = ["\r", "\u{b}", "\u{c}", "\u{85}", "\u{2028}", "\u{2029}"]
+
+pub fn read_file(text: Str) -> Reading {
+  var reading = Reading {}, blocks = List<Block>()
+  for at, written in text.trim_prefix("\u{feff}").lines() {
+    spaced = written.char_list().map(char => if char.is_space() { " " } else { "{char}" }).join("")
+    content = words(spaced.split('#').list()[0]).join(" ")
+    if other_breaks.any(other => unicode.trim(written).contains(other)) {
+      reading.bad_lines.push(at + 1)
+    } else if content.starts_with("[") and content.ends_with("]") {
+      name = content[1..content.size - 1].trim()
+      is_taken = blocks.any(block => unicode.name_key(block.name) == unicode.name_key(name))
+      if name.is_empty() or is_taken { reading.bad_lines.push(at + 1) }
+      blocks.push(Block { number: at + 1, name })
+    } else if content.find('=') is some(equals) and not blocks.is_empty() {
+      key = words(unicode.lower(content[..equals]))
+      blocks[blocks.size - 1].lines.push(Line {
+        number: at + 1,
+        key,
+        value: content[equals + 1..].trim(),
+      })
+    } else if not content.is_empty() {
+      reading.bad_lines.push(at + 1)
+    }
+  }
+
+  for block in blocks { reading.add_scale(block) }
+  reading
+}
