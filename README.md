@@ -72,6 +72,9 @@ Proved, for fractions of any size:
   Where the table gives just one label, it's named.
 - The reason for a missing width is the true one: no table, no row for the size, no girth, a girth
   that's below, above or between the size's widths, or several labels, which are all listed.
+- If a file is accepted, nothing in it was skipped. Each line that isn't blank or a comment is a
+  heading, a row of widths, or one of the five keys, given once. There's a scale for each heading,
+  with as many cells and ranges of sizes as were written.
 
 Only tested: reading numbers, units and the file, how the commands join the steps above, and all
 that's printed.

@@ -74,12 +74,18 @@ fn read_run(entry: Entry, text: Str) -> Run {
   }
 }
 
+spec fn part_count(entry: Entry) -> Int { entry.value.text_parts(";").size }
+
 fn read_sizes(entry: Entry) -> Sizes {
+  claim if succeeds { result.runs.size == part_count(entry) }
+
   Sizes { runs: entry.value.split_text(";").map(text => read_run(entry, text)) }
 }
 
 // Reads a row such as "widths 8 = E: 230 to 239; F: 240 to 249".
 fn read_bands(entry: Entry, written_sizes: Str, unit: Unit) -> List<Band> {
+  claim if succeeds { result.size == part_count(entry) }
+
   size_span = read_size_span(entry, written_sizes)
   entry.value.split_text(";").map(cell => {
     if cell.cut(':') is (label, some(girths)) and not label.is_blank() {
@@ -95,6 +101,13 @@ fn read_bands(entry: Entry, written_sizes: Str, unit: Unit) -> List<Band> {
 }
 
 fn only_entry(section: Section, key: Str) -> Entry {
+  claim succeeds == (section.entries.count(other => other.key == key) == 1)
+  claim if succeeds {
+    result.key == key and every entry in section.entries {
+      if entry.key == key { entry == result }
+    }
+  }
+
   match section.entries.filter(entry => entry.key == key) {
     [] => fail Mistake { line: section.line, message: "{section.name} has no '{key}' line" }
     [entry] => entry
@@ -103,6 +116,10 @@ fn only_entry(section: Section, key: Str) -> Entry {
 }
 
 fn check_keys(section: Section) {
+  claim succeeds == every entry in section.entries {
+    required_keys.has(entry.key) or entry.key.starts_with("widths ")
+  }
+
   for entry in section.entries {
     if not required_keys.has(entry.key) and not entry.key.starts_with("widths ") {
       expected = required_keys.join(", ")
@@ -111,7 +128,26 @@ fn check_keys(section: Section) {
   }
 }
 
+spec fn cell_count(entries: [Entry]) -> Int {
+  entries.sum(entry => if entry.key.starts_with("widths ") { part_count(entry) } else { 0 })
+}
+
+// Whether each line is a row of widths or the only one with a known key, and the scale has a band
+// for each cell of those rows and a run for each range of sizes.
+spec fn is_all_read(section: Section, scale: Scale) -> Bool {
+  scale.name == section.name
+    and scale.bands.size == cell_count(section.entries)
+    and every entry in section.entries {
+      (entry.key.starts_with("widths ")
+          or (required_keys.has(entry.key)
+            and section.entries.count(other => other.key == entry.key) == 1))
+        and if entry.key == "sizes" { scale.sizes.runs.size == part_count(entry) }
+    }
+}
+
 fn read_scale(section: Section) -> Scale {
+  claim if succeeds { is_all_read(section, result) }
+
   check_keys(section)
   unit_entry = only_entry(section, "unit")
   unit = Unit.from_symbol(unit_entry.value)
@@ -124,7 +160,9 @@ fn read_scale(section: Section) -> Scale {
   offered = read_sizes(only_entry(section, "sizes"))
 
   var bands = List<Band>()
-  for entry in section.entries {
+  for at, entry in section.entries {
+    invariant bands.size == cell_count(section.entries[..at])
+
     if entry.key.strip_prefix("widths ") is some(row) { bands.append(read_bands(entry, row, unit)) }
   }
 
@@ -133,8 +171,18 @@ fn read_scale(section: Section) -> Scale {
 
 // Returns the scales in the file's order, or fails with a Mistake.
 pub fn parse(text: Str) -> List<Scale> {
+  claim if succeeds {
+    sections.parse(text) returns found
+      and result.size == found.size
+      and every at, section in found { is_all_read(section, result[at]) }
+  }
+
   var scales = List<Scale>(), names = Set<Text>()
-  for section in sections.parse(text) {
+  found_sections = sections.parse(text)
+  for done, section in found_sections {
+    invariant scales.size == done
+      and every at, scale in scales { is_all_read(found_sections[at], scale) }
+
     if not names.add(unicode.name_key(section.name)) {
       fail Mistake { line: section.line, message: "there's already a scale named {section.name}" }
     }

@@ -20,15 +20,31 @@ fn has_inner_break(line: Str) -> Bool {
   unicode.trim(line).chars.any(char => char is '\u{b}'..='\r' | '\u{85}' | '\u{2028}' | '\u{2029}')
 }
 
+fn content_of(line: Str) -> Text { with_plain_spaces(line.cut('#').0) }
+
+// Counts each section's heading and its entries.
+pub spec fn line_count(sections: [Section]) -> Int {
+  sections.sum(section => 1 + section.entries.size)
+}
+
 pub fn parse(text: Str) -> List<Section> {
+  // No line is skipped, unless it's blank or a comment.
+  claim if succeeds {
+    line_count(result)
+      == text.trim_prefix("\u{feff}").lines().count(line => not content_of(line).is_empty())
+  }
+
   var sections = List<Section>()
-  for index, written in text.trim_prefix("\u{feff}").lines() {
+  lines = text.trim_prefix("\u{feff}").lines()
+  for index, written in lines {
+    invariant line_count(sections) == lines[..index].count(line => not content_of(line).is_empty())
+
     line = index + 1
     if has_inner_break(written) {
       fail Mistake { line, message: "this line has an unusual line break in it: retype that break" }
     }
 
-    content = with_plain_spaces(written.cut('#').0)
+    content = content_of(written)
     if content.is_empty() { continue }
 
     if content.strip_prefix("[")?.strip_suffix("]") is some(name) {
