@@ -120,6 +120,43 @@ test "a conversion that the file makes meaningless is refused" with scenarios {
   })
 }
 
+test "a scale is named in full" with scenarios {
+  with_tool(() => {
+    expect run_command("convert 8 US").stderr.starts_with("lasts: there's no scale named 'US'.")
+  })
+}
+
+test "arguments may be pasted with no-break spaces" with scenarios {
+  with_tool(() => {
+    write_file("scales.txt", shipped.replace("US-men", "US men"))
+    plain = run_command("convert '8 1/2' 'US men' -g '9 1/2 in'")
+    expect plain.stdout.starts_with("From: US men 8 1/2\n")
+    expect run_command("convert '8\u{a0}1/2' 'US\u{a0}men' -g '9\u{a0}1/2\u{a0}in'") == plain
+  })
+}
+
+test "a control character in the file doesn't reach the terminal" with scenarios {
+  with_tool(() => {
+    write_file("scales.txt", shipped.replace("UK", "U\u{1b}K"))
+    printed = run_command("convert 8 U\u{1b}K U\u{1b}K").stdout
+    expect printed.count("U\u{fffd}K") == 2 and not printed.contains("\u{1b}")
+  })
+}
+
+test "a command line that's incomplete or unknown gives no sizes" with scenarios {
+  with_tool(() => {
+    ended = run_command(each("", "foot", "convert 8", "foot 26cm 24cm", "foot 26cm --width E"))
+    expect ended.exit_code == 2 and ended.stdout == ""
+  })
+}
+
+test "a file that isn't UTF-8 is refused, and not guessed at" with scenarios {
+  with_tool(() => {
+    write_file("mine", concat([shipped, "widths 45 = tr", [u8(0xe8)], "s large: 260"]))
+    expect run_command("foot 26cm -s mine") == refusal(1, "mine: it isn't UTF-8 text")
+  })
+}
+
 // The model has no fractions. It counts sizes in halves, and lengths in ticks of 1/240 mm, and it
 // looks at every size on offer.
 const ticks_per_mm = 240

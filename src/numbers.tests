@@ -15,6 +15,7 @@ test "each fraction sign has its own value" {
 test "what isn't plainly one number is refused" {
   expect parse(each("", ".", "8.", "8,5", "1/0", "8 3/2", "8 1", "8.5 1/2", "1/2/3")) is none
   expect parse(each("1.2.3", "1e3", "--1", "8 -1/2", "8-1/2", "½8", "½½", "eight")) is none
+  expect parse(each("8 2/2", "8 1/2 1/4", "8 1/0")) is none
 }
 
 expect mixed(Fraction(25, 3)) == "8 1/3"

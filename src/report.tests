@@ -37,6 +37,12 @@ test "without a width, the size is still given, and so is the reason" {
     == ["A|25|25|none: the girth falls in a gap between widths in size 25"]
 }
 
+test "every label of an ambiguous girth is listed" {
+  scale = scale_file.parse(chart + "\nwidths 24 to 26 = H: 23")[0]
+  expect width_text(scale, Fraction(25), mm(230))
+    == "none: the table gives E and F and H for this girth"
+}
+
 test "a foot that's off the scale gets no size" {
   expect rows(mm(100)) == ["A|too short: sizes start at 20|10|none: no size fits"]
   expect rows(mm(400)) == ["A|too long: sizes end at 30|40|none: no size fits"]

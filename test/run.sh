@@ -35,3 +35,11 @@ code=0
 [ "$code" = 1 ]
 [ ! -s out ]
 grep -q 'no such file' err
+
+# Sizes that couldn't be written aren't reported as a success. Not every system has a full device.
+if [ -c /dev/full ]; then
+  code=0
+  "$PROGRAM" foot 26cm --scales one.txt > /dev/full 2> err || code=$?
+  [ "$code" = 3 ]
+  grep -q 'the output was lost' err
+fi
