@@ -29,12 +29,12 @@ Options is cli.Cli {
 type Failure = bad_scales(Text) | bad_argument(Text) | lost_output(Text)
 
 fn load_scales(path: Path) -> List<Scale> {
-  text = io.read_text(path) catch e {
+  contents = io.read(path) catch e {
     hint = if e.reason is :missing { " (name your file of scales with --scales)" } else { "" }
     fail Failure.bad_scales("{e.unquoted()}{hint}")
   }
 
-  scales = scale_file.parse(text) catch e {
+  scales = scale_file.parse(sections.decode(contents)) catch e {
     fail Failure.bad_scales("{path}:{e.line}: {e.message}")
   }
 

@@ -49,6 +49,7 @@ test "a file of scales that can't be used gives no sizes" with scenarios {
   with_tool(() => {
     expect run_command("foot 26cm -s mine")
       == refusal(1, "mine: no such file or folder (name your file of scales with --scales)")
+    expect run_command("foot 26cm -s .") == refusal(1, ".: it's a folder")
     write_file("mine", "# Nothing yet\n")
     expect run_command("foot 26cm -s mine") == refusal(1, "mine: there are no scales in this file")
     write_file("mine", shipped.replace("unit = cm", "unit = m"))
@@ -150,10 +151,11 @@ test "a command line that's incomplete or unknown gives no sizes" with scenarios
   })
 }
 
-test "a file that isn't UTF-8 is refused, and not guessed at" with scenarios {
+test "a file that isn't UTF-8 is refused at its line, and not guessed at" with scenarios {
   with_tool(() => {
     write_file("mine", concat([shipped, "widths 45 = tr", [u8(0xe8)], "s large: 260"]))
-    expect run_command("foot 26cm -s mine") == refusal(1, "mine: it isn't UTF-8 text")
+    expect run_command("foot 26cm -s mine")
+      == refusal(1, "mine:51: this line isn't UTF-8 text: save the file as UTF-8")
   })
 }
 

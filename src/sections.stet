@@ -5,6 +5,16 @@ pub data Mistake { line: Int, message: Text }
 pub data Entry { line: Int, key: Text, value: Text }
 pub data Section { line: Int, name: Text, entries: List<Entry> = [] }
 
+// Returns a file's text, or fails at the first line that isn't UTF-8.
+pub fn decode(contents: [u8]) -> Str {
+  contents.utf8() else {
+    index = contents.split('\n').list().find_where(line => line.utf8() is none)
+      else panic("lines of UTF-8 join into UTF-8")
+
+    fail Mistake { line: index + 1, message: "this line isn't UTF-8 text: save the file as UTF-8" }
+  }
+}
+
 // Text that's pasted from a chart often has tabs and no-break spaces, which become plain ones.
 pub fn with_plain_spaces(text: Str) -> Text {
   var plain = ""

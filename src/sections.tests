@@ -18,3 +18,16 @@ test "a line can't hide behind a line break of another kind" {
   // At either end of a line, it hides nothing.
   expect parse("{line_break}[UK] # Note {line_break} \n") == [Section { line: 1, name: "UK" }]
 }
+
+test "the first line that isn't UTF-8 is pointed out" (before: Text, after: List<u8>) {
+  expect decode(before) == before
+
+  // This is "½" as some Windows programs save it.
+  damaged = concat(["[UK]\n", before, [u8(0xbd)], after])
+  _ = decode(damaged) catch e {
+    expect e.line == before.count("\n") + 2
+    return
+  }
+
+  panic("the damaged text was accepted")
+}
