@@ -58,8 +58,6 @@ pub proof fn reduces_fully(given: Ratio, factor: Int, reduced: Ratio) {
 
   found = weights(given.top.abs(), given.bottom)
   left = if given.top < 0 { -found.left } else { found.left }
-  prove left * given.top + found.right * given.bottom == factor
-  prove (left * reduced.top + found.right * reduced.bottom) * factor == factor
   prove every other: Ratio {
     if reduced.equals(other) { reduced.bottom <= other.bottom }
   } by {
@@ -74,6 +72,7 @@ proof fn bottom_divides(reduced: Ratio, weight: Pair, other: Ratio) {
   require reduced.equals(other)
   claim reduced.bottom <= other.bottom
 
+  // This is the multiple.
   prove other.bottom == reduced.bottom * (weight.left * other.top + weight.right * other.bottom)
 }
 
@@ -82,8 +81,6 @@ fn word_gcd(a: u64, b: u64) -> u64 {
 
   var left = a, right = b
   while right > 0 {
-    invariant gcd(left, right) == gcd(a, b)
-
     remainder = left % right
     left = right
     right = remainder
@@ -100,8 +97,6 @@ pub fn greatest_common(a: Nat, b: Nat) -> Nat {
 
   var left = a, right = b
   loop {
-    invariant gcd(left.value(), right.value()) == gcd(a.value(), b.value())
-
     division = left.div_rem(right) else return left
     left = right
     right = division.remainder

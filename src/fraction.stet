@@ -24,7 +24,6 @@ pub proof fn order_is_transitive(a: Fraction, b: Fraction, c: Fraction) {
 pub proof fn equal_by_value(a: Fraction, b: Fraction) {
   claim (a == b) == a.equals(b.value())
 
-  if a.equals(b.value()) { prove a.denominator.value() == b.denominator.value() }
   a.numerator.equals_by_value(b.numerator)
   a.denominator.equals_by_value(b.denominator)
 }

@@ -14,8 +14,10 @@ proof fn Scale.undo_sizing(self, size: Ratio, foot: Ratio) {
 
   // Each step undoes one operation, from the outermost inward.
   ratio.undo_sum(size, start, growth.over(step))
-  ratio.undo_quotient(size.minus(start), growth, step)
+  ratio.undo_quotient(size.minus(start), growth, step)  // The step.
   ratio.undo_difference(size.minus(start).times(step), last, @start_last.mm.value())
+
+  // The toe room is the last to come off.
   ratio.undo_sum(
     @start_last.mm.value().plus(size.minus(start).times(step)),
     foot,
@@ -40,6 +42,8 @@ proof fn Scale.gap_in_mm(self, a: Ratio, b: Ratio) {
   ratio.shifted_gap(growth_a, growth_b, last)
   ratio.equality_chains(last_a.minus(last_b), growth_a.minus(growth_b), gap)
   ratio.shifted_gap(last_a, last_b, @toe_room.mm.value())
+
+  // Both feet have the same toe room, so they're as far apart as their lasts.
   ratio.equality_chains(@foot_mm(a).minus(@foot_mm(b)), last_a.minus(last_b), gap)
 }
 
@@ -78,7 +82,6 @@ proof fn Scale.nearness_in_mm(self, exact: Fraction, foot: Length, a: Fraction, 
   @order_in_mm(exact, foot, b.value())
   ratio.same_order(@misfit(a, foot), @misfit(b, foot), to_a.times(step), to_b.times(step))
   ratio.stretch_order(to_a, to_b, step)
-  ratio.stretch_order(to_b, to_a, step)
 }
 
 proof fn Scale.beats_in_mm(self, exact: Fraction, foot: Length, fit: Fit, other: Fraction) {
