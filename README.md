@@ -54,11 +54,13 @@ is in the scale's unit unless it has its own.
 
 ## What's proved, and what's tested
 
-Proved, for fractions of any size:
+Proved, for fractions of any size, whenever the program gives an answer:
 
 - Sums, differences, products, quotients and comparisons are exact. Every fraction is in lowest
   terms, so two that have the same value are the same.
-- An amount in mm, cm or inches becomes exactly that many millimeters, and comes back unchanged.
+- An amount in mm, cm or inches becomes millimeters exactly, and comes back unchanged.
+- A range in `sizes` is accepted just when counting up by its interval lands on its last size, and
+  it offers just the sizes that are counted on the way.
 - A size's foot follows from the scale's start, step and toe room, and a foot's exact size is the
   one that's made for that very foot.
 - The size that's chosen for a foot is on offer, and every other size on offer is made for a foot
@@ -66,15 +68,26 @@ Proved, for fractions of any size:
   nearer than all the rest.
 - A foot is off the scale just when it's past the smallest or largest size, and more than half an
   interval outside each range in `sizes` that has that size.
-- `convert` takes every size on offer that has room for a foot, and no other, and sizes the very
-  foot that it's made for. If the other scale has a size for that same foot, it's the one chosen.
+- Once its scales are found, `convert` takes every size on offer that has room for a foot, and no
+  other. The foot that it passes to the report is the very one that the size is made for. If the
+  other scale has a size for that same foot, it's the one that's chosen.
 - A width is only named if the table gives that label, and no other, for the size and the girth.
   Where the table gives just one label, it's named.
 - The reason for a missing width is the true one: no table, no row for the size, no girth, a girth
-  that's below, above or between the size's widths, or several labels, which are all listed.
-- If a file is accepted, nothing in it was skipped. Each line that isn't blank or a comment is a
-  heading, a row of widths, or one of the five keys, given once. There's a scale for each heading,
-  with as many cells and ranges of sizes as were written.
+  that's below, above or between the size's widths, or several labels, which are all found.
+- A file that's accepted gives as many headings and keys as it has lines that aren't blank or
+  comments. Each key is a row of widths, or is one of the five and is given once. Each heading gives
+  a scale, with as many cells and ranges of sizes as were written.
 
-Only tested: reading numbers, units and the file, how the commands join the steps above, and all
-that's printed.
+The proofs start from numbers that have been read, and stop at the size or the width that's chosen.
+They rely on the proofs of Stet's own libraries. These jobs are only tested:
+
+- Reading numbers and units, telling a comment from the rest of a line, the values that are read
+  from the file, and the line that's blamed for a mistake. Some 11,000 slips in a sample file, and
+  generated damage, are compared with a second reader in `src/model_reader.tests`.
+- Finding the scales that a command names, and passing the foot, its sizes and their widths into
+  the table. Both commands are compared with a model, on generated scales.
+- All that's printed, and the exit codes.
+
+Checked as the program runs: that a step or any other divisor is above 0, that a range goes from low
+to high, and that a scale has a size. The reader refuses a file that would break one of these.
