@@ -159,6 +159,25 @@ test "a file that isn't UTF-8 is refused at its line, and not guessed at" with s
   })
 }
 
+test "a cell that lost its punctuation isn't taken for part of the next label" with scenarios {
+  with_tool(() => {
+    write_file("mine", shipped.replace("narrow: 232 to 239;", "narrow 232 to 239,"))
+    expect run_command("foot 265mm -g 235mm -s mine") == refusal(
+      1,
+      "mine:49: 'narrow 232 to 239, medium' has a number inside it, so it can't be one label: "
+        + "write each width as in 'E: 230 to 239; F: 240 to 249'",
+    )
+  })
+}
+
+test "a second row on one line doesn't lend its widths to the first" with scenarios {
+  with_tool(() => {
+    write_file("mine", shipped.replace("\nwidths 42", "; widths 42"))
+    expect run_command("convert 41 Example Example -g 254mm -s mine")
+      == refusal(1, "mine:48: a label can't have '=' in it: give each row of widths its own line")
+  })
+}
+
 // The model has no fractions. It counts sizes in halves, and lengths in ticks of 1/240 mm, and it
 // looks at every size on offer.
 const ticks_per_mm = 240
