@@ -71,6 +71,79 @@ test "each mistake is reported with its line" {
   expect after("260 mm", "260 mm\n[uk]") == "8: there's already a scale named uk"
 }
 
+// Labels as charts have them. Some are numbers, or look like girths.
+table ChartLabel | written: Str {
+  letter         | "E"
+  counted        | "4E"
+  number         | "7"
+  mixed_number   | "6 1/2"
+  half_letter    | "F 1/2"
+  half_sign      | "G½"
+  words          | "very extra wide"
+  explained      | "Men 2E (wide)"
+  either         | "B/C, slim"
+}
+
+table ChartGirths | written: Str | low_mm: Int | high_mm: Int {
+  single          | "10"         | 254         | 254
+  sign            | "7½ cm"      | 75          | 75
+  with_unit       | "240mm"      | 240         | 240
+  decimal         | "23.5cm"     | 235         | 235
+  range           | "5 to 10"    | 127         | 254
+}
+
+data ChartCell { label: ChartLabel, girths: ChartGirths }
+
+fn ChartCell.band(self, size: Int) -> Band {
+  Band {
+    sizes: Span { low: Fraction(size), high: Fraction(size) },
+    girths_mm: Span { low: Fraction(@girths.low_mm), high: Fraction(@girths.high_mm) },
+    label: @label.written,
+  }
+}
+
+// Writes a scale whose rows for sizes 8 and 9 have two cells each, with these marks between parts.
+fn chart(cells: [ChartCell; 4], marks: [Text]) -> Text {
+  var parts = List<Text>()
+  for at, cell in cells {
+    if at % 2 == 0 { parts.push("widths {8 + at / 2}") }
+    parts.append([cell.label.written, cell.girths.written])
+  }
+
+  var text = valid.cut_text("widths").0 + parts[0]
+  for at, mark in marks { text.add(mark + parts[at + 1]) }
+  text
+}
+
+const right_marks: List<Text> = [" = ", ": ", "; ", ": ", "\n", " = ", ": ", "; ", ": "]
+const any_mark: List<Text> = [" ", ", ", "; ", ": ", " = ", "\n"]
+
+// The model reader knows only what was written. This knows what was meant, so it can catch a layout
+// that's too loose.
+test "slips of punctuation never change a table unnoticed" (cells: [ChartCell; 4]) {
+  meant = List.filled_by(4, at => cells[at].band(8 + at / 2))
+  expect parse(chart(cells, right_marks))[0].bands == meant
+
+  for second in 0..right_marks.size {
+    for first in 0..second {
+      for first_mark in any_mark {
+        for second_mark in any_mark {
+          var marks = copy right_marks
+          marks[first] = first_mark
+          marks[second] = second_mark
+          scales = parse(chart(cells, marks)) catch e {
+            expect e.line >= 7  // That's where the rows start.
+            continue
+          }
+
+          expect scales[0].bands.map(band => band.label) == meant.map(band => band.label)
+          expect scales[0].bands == meant
+        }
+      }
+    }
+  }
+}
+
 // Expects the very scales that the model reads, or a refusal at a line that it can't read either.
 fn expect_as_model(text: Str) {
   reading = model_reader.read_file(text)
