@@ -91,9 +91,28 @@ fn run(written: [Text]) -> Run? {
   Run.of(ends.low, ends.high, if written.has("by") { try number(interval) } else { Fraction(1) })
 }
 
+fn is_figure(word: Str) -> Bool {
+  var letters = "", has_number = false
+  for char in word.chars {
+    if unicode.is_letter(char) { letters.push_char(char) }
+    if char is '0'..='9' or signs.char_list().has(char) { has_number = true }
+  }
+
+  has_number and ["", "mm", "cm", "in"].any(unit => unit == letters)
+}
+
+fn is_label(written: Str) -> Bool {
+  parts = words(written)
+  for at, word in parts {
+    if word.contains("=") or (0 < at < parts.size - 1 and is_figure(word)) { return false }
+  }
+
+  not written.is_blank()
+}
+
 fn band(row: [Text], cell: Str, scale_unit: Fraction) -> Band? {
   [label, girths] = cell.split(':').list() else return none
-  if label.is_blank() { return none }
+  if not is_label(label) { return none }
   (low, high) = sides(words(girths), "to")
   unit = own_unit(low) else own_unit(high) else scale_unit
   girths_mm = try span(try length(low, unit)?.mm, try length(high, unit)?.mm)

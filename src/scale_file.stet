@@ -82,6 +82,33 @@ fn read_sizes(entry: Entry) -> Sizes {
   Sizes { runs: entry.value.split_text(";").map(text => read_run(entry, text)) }
 }
 
+// Whether a word could be from a girth, as "230", "9½," and "23-24cm" could, but "4E" couldn't.
+fn is_figure(word: Str) -> Bool {
+  letters = word.chars.filter(char => unicode.is_letter(char)).map(char => "{char}").join("")
+  word.chars.any(char => numbers.parse("{char}") is not none)
+    and (letters.is_empty() or Unit.from_symbol(letters) is not none)
+}
+
+// A label is whatever comes before a colon, so it would take in a row or a cell that has lost its
+// punctuation. A row would bring its '=', and a cell would put its girth between two labels.
+fn read_label(entry: Entry, text: Str) -> Text {
+  label = text.trim()
+  if label.has('=') {
+    fail mistake(entry, "a label can't have '=' in it: give each row of widths its own line")
+  }
+
+  words = label.words().list()
+  if words.size > 2 and words[1..words.size - 1].any(word => is_figure(word)) {
+    fail mistake(
+      entry,
+      "'{label}' has a number inside it, so it can't be one label: "
+        + "write each width as in 'E: 230 to 239; F: 240 to 249'",
+    )
+  }
+
+  label
+}
+
 // Reads a row such as "widths 8 = E: 230 to 239; F: 240 to 249".
 fn read_bands(entry: Entry, written_sizes: Str, unit: Unit) -> List<Band> {
   claim if succeeds { result.size == part_count(entry) }
@@ -92,7 +119,7 @@ fn read_bands(entry: Entry, written_sizes: Str, unit: Unit) -> List<Band> {
       Band {
         sizes: size_span,
         girths_mm: read_girth_span(entry, girths, unit),
-        label: label.trim(),
+        label: read_label(entry, label),
       }
     } else {
       fail mistake(entry, "expected a label and its girths, as in 'E: 230 to 239'")

@@ -68,6 +68,8 @@ test "each mistake is reported with its line" {
   expect after("; 16", ", 16") == "6: expected a number such as 8, 8.5 or 8 1/2, but found '14, 16'"
   expect after("9 to 9.5", "9.5 to 9") == "7: a range has to go from low to high"
   expect after("F:", each("F", ":")).starts_with("7: expected a label and its girths")
+  expect after("F:", each("E 8-9, F:", "E 230mm F:", "E ½ F:")).contains("has a number inside it")
+  expect after("= F:", "== F:").starts_with("7: a label can't have '=' in it")
   expect after("260 mm", "260 mm\n[uk]") == "8: there's already a scale named uk"
 }
 
