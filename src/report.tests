@@ -43,6 +43,12 @@ test "every label of an ambiguous girth is listed" {
     == "none: the table gives E and F and H for this girth"
 }
 
+test "a label is the same one however its accents were typed" {
+  pasted = "\nwidths 26 = tr\u{e8}s large: 25 to 26\nwidths 26 to 27 = tre\u{300}s large: 26 to 27"
+  scale = scale_file.parse(chart + pasted)[0]
+  expect width_text(scale, Fraction(26), mm(260)) == "tr\u{e8}s large"
+}
+
 test "a foot that's off the scale gets no size" {
   expect rows(mm(100)) == ["A|too short: sizes start at 20|10|none: no size fits"]
   expect rows(mm(400)) == ["A|too long: sizes end at 30|40|none: no size fits"]
