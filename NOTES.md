@@ -32,7 +32,8 @@
 - One mistake anywhere in the file stops the command. The first that's found is reported.
 - A line ends with LF or CR LF. Any other line break in the middle of one, such as a lone CR, is a
   mistake, even in a comment.
-- Scale names and keys ignore case, and two scales can't share a name.
+- Scale names and keys ignore case, and two scales can't share a name. Labels keep their case, so
+  `E` and `e` are two widths. It never matters whether an accent is one character or two.
 - Measurements and steps have to be above 0. Toe room may be 0, but no length may be negative.
 - The ranges in `sizes` may overlap and be in any order, and each has to land on its last size.
 - `convert` refuses a size that its scale doesn't offer, or whose last is no longer than the toe room.

@@ -116,7 +116,7 @@ fn band(row: [Text], cell: Str, scale_unit: Fraction) -> Band? {
   (low, high) = sides(words(girths), "to")
   unit = own_unit(low) else own_unit(high) else scale_unit
   girths_mm = try span(try length(low, unit)?.mm, try length(high, unit)?.mm)
-  Band { sizes: try size_span(row), girths_mm, label: label.trim() }
+  Band { sizes: try size_span(row), girths_mm, label: unicode.nfc(label.trim()) }
 }
 
 // Returns what `read_part` makes of each part of a list, or none unless it can read them all.

@@ -106,7 +106,7 @@ fn read_label(entry: Entry, text: Str) -> Text {
     )
   }
 
-  label
+  unicode.nfc(label)  // An accent can be typed in two ways, and labels are compared with `==`.
 }
 
 // Reads a row such as "widths 8 = E: 230 to 239; F: 240 to 249".
