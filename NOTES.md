@@ -6,7 +6,17 @@
   can't keep both. It keeps the foot: 8 on one scale becomes what that same foot takes on the other.
 - **What happens past a scale's smallest or largest size?** The spec doesn't say. An end size reaches
   half of its own run's interval outward, that point included. If several runs have that size, the
-  widest interval counts. Past there the foot is off the scale, and gets no size.
+  widest interval counts. Past there the foot is off the scale, and gets no size. So it matters how
+  the sizes are written: 30.6 is too long for `20; 25; 30`, where each interval is 1, but gets size
+  30 from `20 to 30 by 5`. And `30 by 100` reaches as far as 80. Should an end reach half of the way
+  to the next size on offer instead?
+- **Should a foot in a wide gap between sizes get one?** It gets the nearest, however far that is.
+  With `10 to 15; 30 to 35`, a foot of size 22 gets 15, and only its exact size shows the misfit.
+- **Is a row of widths for a size that isn't on offer a mistake?** It's accepted and never used,
+  since a chart may cover more sizes than a workshop makes. So `widths 85`, typed for `widths 8.5`,
+  isn't pointed out.
+- **Should invisible characters in pasted names and labels be ignored?** They count, since some
+  scripts need them. So a name that ends in a zero-width space differs from the one without it.
 - **What if a table has two labels for one girth,** as when two ranges share an end? No width is
   named, and the reason lists the labels.
 
@@ -37,4 +47,4 @@
 - Measurements and steps have to be above 0. Toe room may be 0, but no length may be negative.
 - The ranges in `sizes` may overlap and be in any order, and each has to land on its last size.
 - `convert` refuses a size that its scale doesn't offer, or whose last is no longer than the toe room.
-- In a range of girths, a unit that's written at just one end is for both.
+- If `--girth` or `--scales` is given twice, the last one counts.

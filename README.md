@@ -50,7 +50,7 @@ own charts. A scale looks like this:
 
 The first five keys are each needed once, and there may be any number of `widths` rows. A row is for
 one size or a range of them, and gives each label's girths. A range includes both its ends. A length
-is in the scale's unit unless it has its own.
+is in the scale's unit unless it has its own. A unit at just one end of a range is for both ends.
 
 A label may be `E`, `4E`, `7`, `F 1/2` or `extra wide`. It can't have `=` in it, or a number between
 two other words, since that's how a row looks when it has lost some of its punctuation. So write
@@ -81,7 +81,7 @@ Proved, for fractions of any size, whenever the program gives an answer:
   that's below, above or between the size's widths, or several labels, which are all found.
 - A file that's accepted gives as many headings and keys as it has lines that aren't blank or
   comments. Each key is a row of widths, or is one of the five and is given once. Each heading gives
-  a scale, with as many cells and ranges of sizes as were written.
+  a scale, with a width or a range of sizes for each part between semicolons.
 
 The proofs start from numbers that have been read, and stop at the size or the width that's chosen.
 They rely on the proofs of Stet's own libraries. These jobs are only tested:
@@ -89,6 +89,8 @@ They rely on the proofs of Stet's own libraries. These jobs are only tested:
 - Reading numbers and units, telling a comment from the rest of a line, the values that are read
   from the file, and the line that's blamed for a mistake. Some 11,000 slips in a sample file, and
   generated damage, are compared with a second reader in `src/model_reader.tests`.
+- Noticing that a row of widths has lost some of its punctuation. A slip that leaves a valid row
+  can't be noticed: `E230 F: 240` is one label and its girth.
 - Finding the scales that a command names, and passing the foot, its sizes and their widths into
   the table. Both commands are compared with a model, on generated scales.
 - All that's printed, and the exit codes.
