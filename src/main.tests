@@ -178,6 +178,85 @@ test "a second row on one line doesn't lend its widths to the first" with scenar
   })
 }
 
+fn eu_scale(sizes: Str) -> Text {
+  "[EU]\nunit = cm\nstart = size 0 at 0\nstep = 2/3\ntoe room = 1 1/3\nsizes = {sizes}\n"
+}
+
+// A size here is the foot's length in millimeters.
+fn mm_scale(name: Str, sizes: Str) -> Text {
+  "[{name}]\nunit = mm\nstart = size 0 at 0\nstep = 1\ntoe room = 0\nsizes = {sizes}\n"
+}
+
+fn run_on(scales: [Text], command: Str) -> CommandResult {
+  write_file("scales.txt", scales.join("\n"))
+  run_command(command)
+}
+
+test "a wide interval doesn't stretch a scale" with scenarios {
+  expected = """
+    Foot length: 300 mm (11 103/127 in)
+
+    Scale  Size                       Exact size  Width
+    EU     too long: sizes end at 30  47          none: no size fits
+
+    """
+  with_tool(() => {
+    expect run_on([eu_scale("30 by 100")], "foot 300mm") == CommandResult { stdout: expected }
+  })
+}
+
+test "an end reaches halfway to its neighbor, however the sizes are written" with scenarios {
+  scales: List<Text> = [
+    mm_scale("Range", "240 to 260 by 5"),
+    mm_scale("List", "240; 245; 250; 255; 260"),
+    mm_scale("Mixed", "245 to 255 by 10; 240 to 260 by 10; 260"),
+  ]
+  reached = """
+    Foot length: 262.5 mm (10 85/254 in)
+
+    Scale  Size  Exact size  Width
+    Range  260   262 1/2     none: this scale has no width table
+    List   260   262 1/2     none: this scale has no width table
+    Mixed  260   262 1/2     none: this scale has no width table
+
+    """
+  missed = """
+    Foot length: 237.4 mm (9 44/127 in)
+
+    Scale  Size                           Exact size  Width
+    Range  too short: sizes start at 240  237 2/5     none: no size fits
+    List   too short: sizes start at 240  237 2/5     none: no size fits
+    Mixed  too short: sizes start at 240  237 2/5     none: no size fits
+
+    """
+  with_tool(() => {
+    expect run_on(scales, "foot 262.5mm") == CommandResult { stdout: reached }
+    expect run_on(scales, "foot 237.4mm") == CommandResult { stdout: missed }
+  })
+}
+
+test "an only size reaches 5 mm, and no end reaches further" with scenarios {
+  scales: List<Text> = [
+    mm_scale("Only", "250"),
+    mm_scale("Shorter", "249.9"),
+    mm_scale("Sparse", "260; 300"),
+    mm_scale("Longer", "260.1 to 300.1 by 40"),
+  ]
+  expected = """
+    Foot length: 255 mm (10 5/127 in)
+
+    Scale    Size                                Exact size  Width
+    Only     250                                 255         none: this scale has no width table
+    Shorter  too long: sizes end at 249 9/10     255         none: no size fits
+    Sparse   260                                 255         none: this scale has no width table
+    Longer   too short: sizes start at 260 1/10  255         none: no size fits
+
+    """
+  with_tool(() => {
+    expect run_on(scales, "foot 255mm") == CommandResult { stdout: expected }
+  })
+}
+
 // The model has no fractions. It counts sizes in halves, and lengths in ticks of 1/240 mm, and it
 // looks at every size on offer.
 const ticks_per_mm = 240
