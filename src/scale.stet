@@ -42,13 +42,21 @@ spec fn Scale.names_or_beats(self, fit: Fit, other: Fraction, foot: Length) -> B
   }
 }
 
-// Whether a run that has this size serves the foot, counting half an interval past each of its
-// ends.
-spec fn Scale.reaches(self, size: Fraction, foot: Length) -> Bool {
-  any run in @sizes.runs {
-    run.offers(size)
-      and @foot_mm(run.low_limit()).at_most(foot.mm.value())
-      and foot.mm.value().at_most(@foot_mm(run.high_limit()))
+// How many millimeters there are between the feet that two sizes are made for.
+spec fn Scale.gap(self, size: Fraction, other: Fraction) -> Ratio {
+  @foot_mm(size.value()).distance(@foot_mm(other.value()))
+}
+
+spec fn Scale.is_within_5_mm(self, size: Fraction, foot: Length) -> Bool {
+  @misfit(size, foot).at_most(ratio.whole(5))
+}
+
+// An end size reaches half as far as the nearest other size on offer, and 5 mm at most.
+spec fn Scale.reaches(self, end: Fraction, foot: Length) -> Bool {
+  @is_within_5_mm(end, foot) and every other: Fraction {
+    if @sizes.offers(other) and other != end {
+      @misfit(end, foot).times(ratio.whole(2)).at_most(@gap(end, other))
+    }
   }
 }
 
@@ -61,6 +69,12 @@ spec fn Scale.is_below_every_size(self, foot: Length) -> Bool {
 spec fn Scale.is_above_every_size(self, foot: Length) -> Bool {
   every size: Fraction {
     if @sizes.offers(size) { not foot.mm.value().at_most(@foot_mm(size.value())) }
+  }
+}
+
+spec fn Scale.is_well_outside(self, foot: Length) -> Bool {
+  (@is_below_every_size(foot) or @is_above_every_size(foot)) and every size: Fraction {
+    if @sizes.offers(size) { not @is_within_5_mm(size, foot) }
   }
 }
 
@@ -116,6 +130,9 @@ pub fn Scale.fit(self, foot: Length) -> Fit {
     @is_above_every_size(foot) and not @reaches(largest, foot)
   }
 
+  // A foot that's more than 5 mm outside the scale is never given a size.
+  claim if @is_well_outside(foot) { result is :too_short(_) | :too_long(_) }
+
   exact = @exact_size(foot)
   fit = @sizes.fit(exact)
   prove every other: Fraction {
@@ -140,6 +157,15 @@ pub fn Scale.fit(self, foot: Length) -> Fit {
   }
 
   fit
+}
+
+// It doesn't matter how a scale's sizes are written, ordered or repeated.
+pub proof fn same_sizes_fit_alike(scale: Scale, rewritten: Scale, foot: Length) {
+  require identical(rewritten, Scale { ..scale, sizes: rewritten.sizes })
+  require every size: Fraction { scale.sizes.offers(size) == rewritten.sizes.offers(size) }
+  claim if scale.fit(foot) returns fit {
+    if rewritten.fit(foot) returns other { fit == other }
+  }
 }
 
 // A size is converted by finding its foot on one scale, and then sizing that foot on the other.
