@@ -4,12 +4,6 @@
 
 - **Does a conversion keep the foot or the last?** Two scales may allow different toe room, so it
   can't keep both. It keeps the foot: 8 on one scale becomes what that same foot takes on the other.
-- **What happens past a scale's smallest or largest size?** The spec doesn't say. An end size reaches
-  half of its own run's interval outward, that point included. If several runs have that size, the
-  widest interval counts. Past there the foot is off the scale, and gets no size. So it matters how
-  the sizes are written: 30.6 is too long for `20; 25; 30`, where each interval is 1, but gets size
-  30 from `20 to 30 by 5`. And `30 by 100` reaches as far as 80. Should an end reach half of the way
-  to the next size on offer instead?
 - **Should a foot in a wide gap between sizes get one?** It gets the nearest, however far that is.
   With `10 to 15; 30 to 35`, a foot of size 22 gets 15, and only its exact size shows the misfit.
 - **Is a row of widths for a size that isn't on offer a mistake?** It's accepted and never used,
@@ -25,11 +19,12 @@
 1. Nothing is ever rounded: a third of an inch, taken three times, is exactly an inch.
 2. I'm only given a size that the scale offers, and no size on offer is nearer to my foot.
 3. If my foot is exactly midway between two sizes, I'm shown both. Otherwise I'm never told it's a tie.
-4. A foot that's well outside a scale isn't given its smallest or largest size.
+4. A foot that's more than 5 mm outside a scale is never given a size on it.
 5. I'm only told a width that the table gives for my size and girth. Otherwise I still get my size,
    and the reason why there's no width.
 6. A converted size is for the same foot as the size that I gave.
 7. A line of my scales file that can't be understood is pointed out, and never skipped or guessed at.
+8. Two ways of writing the same sizes always give the same answers.
 
 ## Other rules
 

@@ -30,6 +30,11 @@ one does. Or name another file with `--scales FILE`.
 `convert SIZE FROM [TO]` finds the foot that the size is made for, and sizes that foot. Without `TO`
 it uses all the other scales, and it takes `--girth` too.
 
+A scale's smallest and largest size each reach outward by half the distance to their nearest
+neighbor on offer, and by 5 mm at most. A scale's only size reaches 5 mm each way. A foot that's
+just at the end of that reach gets the size, and one that's past it is too short or too long. These
+distances are measured from the foot that a size is made for.
+
 A number can be written as `8.5`, `17/2`, `"8 1/2"` or `8½`, and a measurement ends with `mm`, `cm`
 or `in`. The exit code is 1 for a problem with the file, 2 for a wrong argument, and 3 if the output
 couldn't be written.
@@ -70,8 +75,10 @@ Proved, for fractions of any size, whenever the program gives an answer:
 - The size that's chosen for a foot is on offer, and every other size on offer is made for a foot
   that's further from it, in millimeters. A tie is two different sizes that are equally near, and
   nearer than all the rest.
-- A foot is off the scale just when it's past the smallest or largest size, and more than half an
-  interval outside each range in `sizes` that has that size.
+- A foot is off the scale just when it's past the smallest or largest size, and out of that size's
+  reach. One that's more than 5 mm outside is never given a size.
+- Two scales with the same formula and the same sizes on offer make the same choice for every foot,
+  however those sizes are split into ranges, ordered or repeated.
 - Once its scales are found, `convert` takes every size on offer that has room for a foot, and no
   other. The foot that it passes to the report is the very one that the size is made for. If the
   other scale has a size for that same foot, it's the one that's chosen.

@@ -128,6 +128,12 @@ pub fn Fraction.over(self, divisor: Fraction) -> Fraction {
   lowest_terms(@numerator.mul(divisor.denominator), @denominator.mul(divisor.numerator))
 }
 
+pub fn Fraction.distance(self, other: Fraction) -> Fraction {
+  claim result.equals(@value().distance(other.value()))
+
+  if other.is_at_most(self) { @minus(other) } else { other.minus(self) }
+}
+
 // Returns the largest whole number that isn't above this one.
 pub fn Fraction.floor(self) -> Integer {
   claim result.value() == @value().floor()

@@ -260,6 +260,7 @@ test "an only size reaches 5 mm, and no end reaches further" with scenarios {
 // The model has no fractions. It counts sizes in halves, and lengths in ticks of 1/240 mm, and it
 // looks at every size on offer.
 const ticks_per_mm = 240
+const five_mm = 5 * ticks_per_mm
 
 table ModelUnit | ticks_per_twelfth: Int {
   mm            | 20
@@ -302,7 +303,11 @@ fn ModelScale.foot_ticks(self, halves: Int) -> Int {
   (2 * (@last_twelfths() - @room_twelfths) + growth) * @unit.ticks_per_twelfth / 2
 }
 
-fn ModelScale.reach_ticks(self) -> Int { (@foot_ticks(@interval()) - @foot_ticks(0)) / 2 }
+fn ModelScale.half_gap_ticks(self) -> Int { (@foot_ticks(@interval()) - @foot_ticks(0)) / 2 }
+
+fn ModelScale.reach_ticks(self) -> Int {
+  if @extra_sizes == 0 { five_mm } else { min(@half_gap_ticks(), five_mm) }
+}
 
 // Each size has a width of its own for a girth of 240 mm, so a width from the wrong row would show.
 fn ModelScale.text(self, name: Str) -> Text {
@@ -366,12 +371,16 @@ test "a conversion matches the model" (a: ModelScale, b: ModelScale, pick: Small
   })
 }
 
-test "a foot near a midpoint matches the model" (a: ModelScale, b: ModelScale, pick: Small)
-    with scenarios {
-  middle = a.foot_ticks(a.offered()[pick % a.offered().size]) + each(-1, 1) * a.reach_ticks()
+test "a foot near a midpoint, or 5 mm from a size, matches the model" (
+  a: ModelScale,
+  b: ModelScale,
+  pick: Small,
+) with scenarios {
+  offset = each(-1, 1) * each(a.half_gap_ticks(), five_mm)
+  edge = a.foot_ticks(a.offered()[pick % a.offered().size]) + offset
   with_tool(() => {
     write_file("mine", a.text("A") + b.text("B"))
-    for foot in middle - 1..=middle + 1 {
+    for foot in edge - 1..=edge + 1 {
       expect printed_rows("foot {foot}/{ticks_per_mm}mm", foot)
         == a.rows("A", foot) + b.rows("B", foot)
     }

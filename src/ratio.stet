@@ -62,6 +62,16 @@ pub proof fn order_chains(a: Ratio, b: Ratio, c: Ratio) {
   claim a.at_most(c)
 }
 
+pub proof fn outside_radius(center: Ratio, radius: Ratio, low: Ratio, high: Ratio, a: Ratio) {
+  require low.equals(center.minus(radius)), high.equals(center.plus(radius))
+  claim radius.at_most(center.distance(a)) == (a.at_most(low) or high.at_most(a))
+
+  same_order(a, low, a, center.minus(radius))
+  same_order(a, high, a, center.plus(radius))
+  prove a.at_most(center.minus(radius)) == radius.at_most(center.minus(a))
+  prove center.plus(radius).at_most(a) == radius.at_most(a.minus(center))
+}
+
 // Each of these swaps the operands `a` and `b` for `c` and `d`, which have the same values.
 
 pub proof fn same_order(a: Ratio, b: Ratio, c: Ratio, d: Ratio) {
@@ -112,6 +122,11 @@ pub proof fn undo_quotient(quotient: Ratio, a: Ratio, b: Ratio) {
 pub proof fn stretch_order(a: Ratio, b: Ratio, factor: Ratio) {
   require factor.top > 0
   claim a.times(factor).at_most(b.times(factor)) == a.at_most(b)
+}
+
+pub proof fn stretched_multiple(stretched: Ratio, a: Ratio, factor: Ratio, count: Ratio) {
+  require stretched.equals(a.times(factor))
+  claim stretched.times(count).equals(a.times(count).times(factor))
 }
 
 // If the gap from `b` to `a` is the gap from `d` to `c` stretched, they're in the same order.

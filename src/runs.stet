@@ -74,6 +74,19 @@ fn Grid.at_or_below(self, exact: Fraction) -> Fraction {
   below
 }
 
+fn Grid.above(self, exact: Fraction) -> Fraction {
+  claim @has(result) and not at_most(result, exact)
+  claim every size: Fraction {
+    if @has(size) and not at_most(size, exact) { at_most(result, size) }
+  }
+
+  above = @size_at(@index_at_or_below(exact).add(Integer.from_int(1)))
+  spec next = @index_of(exact) + 1
+  proof @index_of_point(above, next)
+  proof @keeps_order(above, next, exact)
+  above
+}
+
 fn Grid.at_or_above(self, exact: Fraction) -> Fraction {
   claim @has(result) and at_most(exact, result)
   claim every size: Fraction {
@@ -81,13 +94,7 @@ fn Grid.at_or_above(self, exact: Fraction) -> Fraction {
   }
 
   below = @at_or_below(exact)
-  if exact.is_at_most(below) { return below }
-
-  above = @size_at(@index_at_or_below(exact).add(Integer.from_int(1)))
-  spec next = @index_of(exact) + 1
-  proof @index_of_point(above, next)
-  proof @keeps_order(above, next, exact)
-  above
+  if exact.is_at_most(below) { below } else { @above(exact) }
 }
 
 // The sizes aren't listed, so a run may be of any length.
@@ -183,23 +190,15 @@ pub fn Run.has(self, size: Fraction) -> Bool {
   below == size
 }
 
-// Each size of a run serves half an interval on both sides of it, and so do those at its ends.
-spec fn Run.margin(self) -> Ratio { @grid.interval.value().times(Ratio { top: 1, bottom: 2 }) }
-pub spec fn Run.low_limit(self) -> Ratio { @grid.first.value().minus(@margin()) }
-pub spec fn Run.high_limit(self) -> Ratio { @last.value().plus(@margin()) }
+// Whether the run has a size that's above `low` and below `high`.
+pub fn Run.has_between(self, low: Fraction, high: Fraction) -> Bool {
+  claim result == any size: Fraction {
+    @offers(size) and not at_most(size, low) and not at_most(high, size)
+  }
 
-// Whether the number is inside the run, or no more than half an interval outside it.
-pub spec fn Run.is_near(self, number: Fraction) -> Bool {
-  @low_limit().at_most(number.value()) and number.value().at_most(@high_limit())
-}
-
-pub fn Run.reaches(self, exact: Fraction) -> Bool {
-  claim result == @is_near(exact)
-
-  margin = @grid.interval.times(Fraction(1, 2))
-  low = @grid.first.minus(margin)
-  high = @last.plus(margin)
-  proof ratio.same_order(low.value(), exact.value(), @low_limit(), exact.value())
-  proof ratio.same_order(high.value(), exact.value(), @high_limit(), exact.value())
-  low.is_at_most(exact) and exact.is_at_most(high)
+  proof @grid.index_of_point(@grid.first, 0)
+  if @last.is_at_most(low) { return false }
+  next = if low.is_below(@grid.first) { @grid.first } else { @grid.above(low) }
+  prove @offers(next)
+  next.is_below(high)
 }

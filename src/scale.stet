@@ -7,6 +7,8 @@ import ./widths { Band }
 
 part proofs/scale
 
+const tolerance_mm = 5  // A size that's further than this from a foot doesn't fit it.
+
 pub data Scale {
   name: Text,
   start_size: Fraction,
@@ -134,7 +136,8 @@ pub fn Scale.fit(self, foot: Length) -> Fit {
   claim if @is_well_outside(foot) { result is :too_short(_) | :too_long(_) }
 
   exact = @exact_size(foot)
-  fit = @sizes.fit(exact)
+  max_reach = Fraction(tolerance_mm).over(@step.mm)
+  fit = @sizes.fit(exact, max_reach)
   prove every other: Fraction {
     if @sizes.offers(other) { @names_or_beats(fit, other, foot) }
   } by {
@@ -151,7 +154,7 @@ pub fn Scale.fit(self, foot: Length) -> Fit {
   proof @ends_in_mm(exact, foot)
   proof {
     match fit {
-      :size(size) | :too_short(size) | :too_long(size) => @reach_in_mm(exact, foot, size)
+      :size(size) | :too_short(size) | :too_long(size) => @reach_in_mm(exact, foot, size, max_reach)
       :tie(smaller, larger) => @nearness_in_mm(exact, foot, smaller, larger)
     }
   }
@@ -166,6 +169,23 @@ pub proof fn same_sizes_fit_alike(scale: Scale, rewritten: Scale, foot: Length) 
   claim if scale.fit(foot) returns fit {
     if rewritten.fit(foot) returns other { fit == other }
   }
+
+  prove every size: Fraction {
+    scale.foot_mm(size.value()) == rewritten.foot_mm(size.value())
+  }
+
+  prove every size: Fraction { scale.misfit(size, foot) == rewritten.misfit(size, foot) }
+  prove every size: Fraction { scale.reaches(size, foot) == rewritten.reaches(size, foot) }
+  prove scale.is_below_every_size(foot) == rewritten.is_below_every_size(foot)
+  prove scale.is_above_every_size(foot) == rewritten.is_above_every_size(foot)
+  prove every a: Fit, b: Fit {
+    if scale.is_nearest(a, foot) and scale.is_nearest(b, foot) { named_sizes(a) == named_sizes(b) }
+  } by {
+    scale.nearest_is_unique(a, b, foot)
+  }
+
+  prove if scale.fit(foot) returns fit { scale.is_nearest(fit, foot) }
+  prove if rewritten.fit(foot) returns fit { scale.is_nearest(fit, foot) }
 }
 
 // A size is converted by finding its foot on one scale, and then sizing that foot on the other.

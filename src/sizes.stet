@@ -35,17 +35,27 @@ pub spec fn names_or_beats(fit: Fit, exact: Fraction, other: Fraction) -> Bool {
   }
 }
 
-// Whether `exact` is below every size, and out of the reach of each run that has the size `end`.
-pub spec fn Sizes.is_too_short(self, end: Fraction, exact: Fraction) -> Bool {
-  (every size: Fraction {
-    if @offers(size) { not at_most(size, exact) }
-  }) and not any run in @runs { run.offers(end) and run.is_near(exact) }
+// Whether `exact` is at most `max_reach` from `end`, and at most half as far as any other size is.
+pub spec fn Sizes.is_in_reach(self, end: Fraction, exact: Fraction, max_reach: Fraction) -> Bool {
+  distance(exact, end).at_most(max_reach.value()) and every other: Fraction {
+    if @offers(other) and other != end { is_within_half(exact, end, other) }
+  }
 }
 
-pub spec fn Sizes.is_too_long(self, end: Fraction, exact: Fraction) -> Bool {
-  (every size: Fraction {
+pub spec fn is_within_half(exact: Fraction, end: Fraction, other: Fraction) -> Bool {
+  distance(exact, end).times(ratio.whole(2)).at_most(distance(end, other))
+}
+
+pub spec fn Sizes.are_all_above(self, exact: Fraction) -> Bool {
+  every size: Fraction {
+    if @offers(size) { not at_most(size, exact) }
+  }
+}
+
+pub spec fn Sizes.are_all_below(self, exact: Fraction) -> Bool {
+  every size: Fraction {
     if @offers(size) { not at_most(exact, size) }
-  }) and not any run in @runs { run.offers(end) and run.is_near(exact) }
+  }
 }
 
 // On one side of `exact`, a size that's further out is further away.
@@ -79,6 +89,23 @@ proof fn outside_neighbors(exact: Fraction, below: Fraction, above: Fraction, ot
   further_out(exact, below, other)
   further_out(exact, above, other)
   if is_same(other, above) { same_distance(exact, other, above) }
+}
+
+proof fn outside_clearance(exact: Fraction, end: Fraction, low: Fraction, high: Fraction) {
+  spec clearance = distance(exact, end).times(ratio.whole(2))
+
+  require low.equals(end.value().minus(clearance)), high.equals(end.value().plus(clearance))
+
+  claim at_most(low, end) and at_most(end, high)
+  claim every other: Fraction { (other == end) == is_same(other, end) } by {
+    fraction.equal_by_value(other, end)
+  }
+
+  claim every other: Fraction {
+    is_within_half(exact, end, other) == (at_most(other, low) or at_most(high, other))
+  } by {
+    ratio.outside_radius(end.value(), clearance, low.value(), high.value(), other.value())
+  }
 }
 
 fn Sizes.at_or_below(self, exact: Fraction) -> Fraction? {
@@ -135,11 +162,27 @@ pub fn Sizes.has(self, size: Fraction) -> Bool {
   @runs.any(run => run.has(size))
 }
 
-// Only an end size's own runs count, or a coarse run inside the scale would stretch its ends.
-fn Sizes.reaches(self, end: Fraction, exact: Fraction) -> Bool {
-  claim result == any run in @runs { run.offers(end) and run.is_near(exact) }
+fn Sizes.has_between(self, low: Fraction, high: Fraction) -> Bool {
+  claim result == any size: Fraction {
+    @offers(size) and not at_most(size, low) and not at_most(high, size)
+  }
 
-  @runs.any(run => run.has(end) and run.reaches(exact))
+  @runs.any(run => run.has_between(low, high))
+}
+
+// An end reaches half as far as its neighbor is, so no size may be nearer than twice the overhang.
+fn Sizes.reaches(self, end: Fraction, exact: Fraction, max_reach: Fraction) -> Bool {
+  claim result == @is_in_reach(end, exact, max_reach)
+
+  overhang = exact.distance(end)
+  spec limit = max_reach.value()
+  proof ratio.same_order(overhang.value(), limit, distance(exact, end), limit)
+  if max_reach.is_below(overhang) { return false }
+
+  clearance = overhang.times(Fraction(2))
+  (low, high) = (end.minus(clearance), end.plus(clearance))
+  proof outside_clearance(exact, end, low, high)
+  not @has_between(low, end) and not @has_between(end, high)
 }
 
 fn nearer(exact: Fraction, below: Fraction, above: Fraction) -> Fit {
@@ -161,8 +204,9 @@ fn nearer(exact: Fraction, below: Fraction, above: Fraction) -> Fit {
   if order < 0 { :size(below) } else if order > 0 { :size(above) } else { :tie(below, above) }
 }
 
-// Chooses the size for a foot whose size, with nothing rounded, would be `exact`.
-pub fn Sizes.fit(self, exact: Fraction) -> Fit {
+// Chooses the size for a foot whose size, with nothing rounded, would be `exact`. The smallest and
+// the largest size reach outward by at most `max_reach` sizes.
+pub fn Sizes.fit(self, exact: Fraction, max_reach: Fraction) -> Fit {
   claim match result {
     :size(size) | :too_short(size) | :too_long(size) => @offers(size)
     :tie(smaller, larger) => @offers(smaller) and @offers(larger)
@@ -178,12 +222,14 @@ pub fn Sizes.fit(self, exact: Fraction) -> Fit {
 
   claim if @offers(exact) { result == :size(exact) }
 
-  // A foot past an end of the scale is refused, unless a run that has the end size is near it.
+  // A foot past an end of the scale is refused, unless the end size reaches it.
   claim match result {
-    :size(size) => not @is_too_short(size, exact) and not @is_too_long(size, exact)
+    :size(size) => if @are_all_above(exact) or @are_all_below(exact) {
+      @is_in_reach(size, exact, max_reach)
+    }
     :tie(smaller, larger) => at_most(smaller, exact) and at_most(exact, larger)
-    :too_short(smallest) => @is_too_short(smallest, exact)
-    :too_long(largest) => @is_too_long(largest, exact)
+    :too_short(smallest) => @are_all_above(exact) and not @is_in_reach(smallest, exact, max_reach)
+    :too_long(largest) => @are_all_below(exact) and not @is_in_reach(largest, exact, max_reach)
   }
 
   match (@at_or_below(exact), @at_or_above(exact)) {
@@ -198,12 +244,12 @@ pub fn Sizes.fit(self, exact: Fraction) -> Fit {
 
       fit
     }
-    (none, some(smallest)) => if @reaches(smallest, exact) {
+    (none, some(smallest)) => if @reaches(smallest, exact, max_reach) {
       :size(smallest)
     } else {
       :too_short(smallest)
     }
-    (some(largest), none) => if @reaches(largest, exact) {
+    (some(largest), none) => if @reaches(largest, exact, max_reach) {
       :size(largest)
     } else {
       :too_long(largest)

@@ -47,6 +47,35 @@ proof fn Scale.gap_in_mm(self, a: Ratio, b: Ratio) {
   ratio.equality_chains(@foot_mm(a).minus(@foot_mm(b)), last_a.minus(last_b), gap)
 }
 
+// The smaller and the larger size that a fit names, which are the same unless it's a tie.
+spec fn named_sizes(fit: Fit) -> (Fraction, Fraction) {
+  match fit {
+    :size(size) | :too_short(size) | :too_long(size) => (size, size)
+    :tie(smaller, larger) => (smaller, larger)
+  }
+}
+
+spec fn Scale.is_nearest(self, fit: Fit, foot: Length) -> Bool {
+  (low, high) = named_sizes(fit)
+  @sizes.offers(low)
+    and @sizes.offers(high)
+    and (if fit is :tie(_, _) {
+      not at_most(high, low) and @misfit(low, foot).equals(@misfit(high, foot))
+    })
+    and every other: Fraction {
+      if @sizes.offers(other) { @names_or_beats(fit, other, foot) }
+    }
+}
+
+proof fn Scale.nearest_is_unique(self, a: Fit, b: Fit, foot: Length) {
+  require @is_nearest(a, foot), @is_nearest(b, foot)
+  claim named_sizes(a) == named_sizes(b)
+
+  prove @names_or_beats(a, named_sizes(b).0, foot) and @names_or_beats(a, named_sizes(b).1, foot)
+  prove @names_or_beats(b, named_sizes(a).0, foot) and @names_or_beats(b, named_sizes(a).1, foot)
+  prove named_sizes(a).0 == named_sizes(b).0
+}
+
 // In the rest, `exact` is the size that's made for `foot`. Each turns a fact about sizes into one
 // about millimeters.
 
@@ -111,16 +140,53 @@ proof fn Scale.ends_in_mm(self, exact: Fraction, foot: Length) {
   }
 }
 
-proof fn Scale.reach_in_mm(self, exact: Fraction, foot: Length, size: Fraction) {
+proof fn Scale.half_gap_in_mm(self, exact: Fraction, foot: Length, end: Fraction, other: Fraction) {
   require foot.mm.equals(@foot_mm(exact.value()))
-  claim @reaches(size, foot) == any run in @sizes.runs { run.offers(size) and run.is_near(exact) }
+  claim @misfit(end, foot).times(ratio.whole(2)).at_most(@gap(end, other))
+    == sizes.is_within_half(exact, end, other)
 
-  prove every run in @sizes.runs {
-    run.is_near(exact)
-      == (@foot_mm(run.low_limit()).at_most(foot.mm.value())
-        and foot.mm.value().at_most(@foot_mm(run.high_limit())))
+  (overhang, gap) = (sizes.distance(exact, end), sizes.distance(end, other))
+  (step, two) = (@step.mm.value(), ratio.whole(2))
+  twice = @misfit(end, foot).times(two)
+
+  // Both distances are stretched by the step, which keeps their order.
+  @order_in_mm(exact, foot, end.value())
+  ratio.stretched_multiple(@misfit(end, foot), overhang, step, two)
+  @gap_in_mm(end.value(), other.value())
+  ratio.stretch_gap(
+    @foot_mm(end.value()),
+    @foot_mm(other.value()),
+    end.value(),
+    other.value(),
+    step,
+  )
+  ratio.same_order(twice, @gap(end, other), overhang.times(two).times(step), gap.times(step))
+  ratio.stretch_order(overhang.times(two), gap, step)
+}
+
+proof fn Scale.reach_in_mm(
+  self,
+  exact: Fraction,
+  foot: Length,
+  end: Fraction,
+  max_reach: Fraction,
+) {
+  require foot.mm.equals(@foot_mm(exact.value()))
+  require max_reach.equals(ratio.whole(5).over(@step.mm.value()))
+  claim @reaches(end, foot) == @sizes.is_in_reach(end, exact, max_reach)
+
+  (overhang, limit, step) = (sizes.distance(exact, end), max_reach.value(), @step.mm.value())
+  prove @is_within_5_mm(end, foot) == overhang.at_most(limit) by {
+    @order_in_mm(exact, foot, end.value())
+    ratio.undo_quotient(limit, ratio.whole(5), step)
+    ratio.same_order(@misfit(end, foot), ratio.whole(5), overhang.times(step), limit.times(step))
+    ratio.stretch_order(overhang, limit, step)
+  }
+
+  prove every other: Fraction {
+    @misfit(end, foot).times(ratio.whole(2)).at_most(@gap(end, other))
+      == sizes.is_within_half(exact, end, other)
   } by {
-    @order_in_mm(exact, foot, run.low_limit())
-    @order_in_mm(exact, foot, run.high_limit())
+    @half_gap_in_mm(exact, foot, end, other)
   }
 }
