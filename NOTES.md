@@ -2,17 +2,7 @@
 
 ## Open questions about the spec
 
-- **Does a conversion keep the foot or the last?** Two scales may allow different toe room, so it
-  can't keep both. It keeps the foot: 8 on one scale becomes what that same foot takes on the other.
-- **Should a foot in a wide gap between sizes get one?** It gets the nearest, however far that is.
-  With `10 to 15; 30 to 35`, a foot of size 22 gets 15, and only its exact size shows the misfit.
-- **Is a row of widths for a size that isn't on offer a mistake?** It's accepted and never used,
-  since a chart may cover more sizes than a workshop makes. So `widths 85`, typed for `widths 8.5`,
-  isn't pointed out.
-- **Should invisible characters in pasted names and labels be ignored?** They count, since some
-  scripts need them. So a name that ends in a zero-width space differs from the one without it.
-- **What if a table has two labels for one girth,** as when two ranges share an end? No width is
-  named, and the reason lists the labels.
+None.
 
 ## Rules that must always hold
 
@@ -25,9 +15,19 @@
 6. A converted size is for the same foot as the size that I gave.
 7. A line of my scales file that can't be understood is pointed out, and never skipped or guessed at.
 8. Two ways of writing the same sizes always give the same answers.
+9. If I'm shown a size that's more than 5 mm from my foot, I'm told exactly how far and which way,
+   and otherwise I get no such warning.
 
 ## Other rules
 
+- A conversion keeps the foot, and not the last, since two scales may allow different toe room.
+- A foot in a wide gap between sizes gets the nearest, or both of a tie, each with its width, however
+  far that is. Rule 9's warning goes in the Size cell. The size that's named in "too short" or "too
+  long" only says where the scale ends, and has no warning.
+- A row of widths for a size that isn't on offer is accepted and never used, since a chart may cover
+  more sizes than a workshop makes.
+- If a table has two labels for one girth, as when two ranges share an end, no width is named, and
+  the reason lists the labels.
 - A girth in a gap between two ranges, or a half size with no row of its own, gets no width. Nothing
   is interpolated, and a single girth in a table covers only that exact girth.
 - The girth is compared with the table as it was measured, with no allowance.
@@ -39,6 +39,8 @@
   mistake, even in a comment.
 - Scale names and keys ignore case, and two scales can't share a name. Labels keep their case, so
   `E` and `e` are two widths. It never matters whether an accent is one character or two.
+- Invisible characters in names and labels count, so a name that ends in a zero-width space differs
+  from the one without it.
 - Measurements and steps have to be above 0. Toe room may be 0, but no length may be negative.
 - The ranges in `sizes` may overlap and be in any order, and each has to land on its last size.
 - `convert` refuses a size that its scale doesn't offer, or whose last is no longer than the toe room.
