@@ -35,6 +35,10 @@ neighbor on offer, and by 5 mm at most. A scale's only size reaches 5 mm each wa
 just at the end of that reach gets the size, and one that's past it is too short or too long. These
 distances are measured from the foot that a size is made for.
 
+A foot in a wide gap between sizes still gets the nearest. But if a size is more than 5 mm from the
+foot, its cell says by how much and which way, as in `24 (43 1/3 mm too small)` or
+`40 (tie, 53 1/3 mm too big)`.
+
 A number can be written as `8.5`, `17/2`, `"8 1/2"` or `8½`, and a measurement ends with `mm`, `cm`
 or `in`. The exit code is 1 for a problem with the file, 2 for a wrong argument, and 3 if the output
 couldn't be written.
@@ -79,6 +83,8 @@ Proved, for fractions of any size, whenever the program gives an answer:
   reach. One that's more than 5 mm outside is never given a size.
 - Two scales with the same formula and the same sizes on offer make the same choice for every foot,
   however those sizes are split into ranges, ordered or repeated.
+- A size has a warning just when it's more than 5 mm from the foot, and the warning has the exact
+  distance and the right direction.
 - Once its scales are found, `convert` takes every size on offer that has room for a foot, and no
   other. The foot that it passes to the report is the very one that the size is made for. If the
   other scale has a size for that same foot, it's the one that's chosen.
@@ -90,16 +96,16 @@ Proved, for fractions of any size, whenever the program gives an answer:
   comments. Each key is a row of widths, or is one of the five and is given once. Each heading gives
   a scale, with a width or a range of sizes for each part between semicolons.
 
-The proofs start from numbers that have been read, and stop at the size or the width that's chosen.
-They rely on the proofs of Stet's own libraries. These jobs are only tested:
+The proofs start from numbers that have been read, and stop at the size, the warning or the width
+that's chosen. They rely on the proofs of Stet's own libraries. These jobs are only tested:
 
 - Reading numbers and units, telling a comment from the rest of a line, the values that are read
   from the file, and the line that's blamed for a mistake. Some 11,000 slips in a sample file, and
   generated damage, are compared with a second reader in `src/model_reader.tests`.
 - Noticing that a row of widths has lost some of its punctuation. A slip that leaves a valid row
   can't be noticed: `E230 F: 240` is one label and its girth.
-- Finding the scales that a command names, and passing the foot, its sizes and their widths into
-  the table. Both commands are compared with a model, on generated scales.
+- Finding the scales that a command names, and passing the foot, its sizes, their warnings and their
+  widths into the table. Both commands are compared with a model, on generated scales.
 - All that's printed, and the exit codes.
 
 Checked as the program runs: that a step or any other divisor is above 0, that a range goes from low

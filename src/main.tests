@@ -257,6 +257,63 @@ test "an only size reaches 5 mm, and no end reaches further" with scenarios {
   })
 }
 
+fn eu_with_a_gap() -> Text {
+  eu_scale("18 to 24; 40 to 46")
+    + "widths 24 = M: 150 to 160 mm\nwidths 40 = narrow: 200 to 220 mm\n"
+}
+
+test "a foot in a wide gap is told how far its size is from it" with scenarios {
+  expected = """
+    Foot length: 190 mm (7 61/127 in)
+
+    Scale  Size                      Exact size  Width
+    EU     24 (43 1/3 mm too small)  30 1/2      none: no girth was given
+
+    """
+  with_tool(() => {
+    expect run_on([eu_with_a_gap()], "foot 190mm") == CommandResult { stdout: expected }
+  })
+}
+
+test "a size that's just 5 mm from the foot has no warning" with scenarios {
+  scales: List<Text> = [
+    mm_scale("Five", "250; 280"),
+    mm_scale("Over", "230; 260.1"),
+    mm_scale("Tens", "240 to 270 by 10"),
+  ]
+  expected = """
+    Foot length: 255 mm (10 5/127 in)
+
+    Scale  Size                       Exact size  Width
+    Five   250                        255         none: this scale has no width table
+    Over   260 1/10 (5.1 mm too big)  255         none: this scale has no width table
+    Tens   250 (tie)                  255         none: this scale has no width table
+    Tens   260 (tie)                  255         none: this scale has no width table
+
+    """
+  with_tool(() => {
+    expect run_on(scales, "foot 255mm") == CommandResult { stdout: expected }
+  })
+}
+
+test "a conversion to a distant tie warns of both sizes, and gives their widths" with scenarios {
+  scales: List<Text> = [mm_scale("Mondopoint", "100 to 320 by 5"), eu_with_a_gap()]
+  expected = """
+    From: Mondopoint 200
+    Foot length: 200 mm (7 111/127 in)
+    Girth: 205 mm (8 9/127 in)
+
+    Scale  Size                           Exact size  Width
+    EU     24 (tie, 53 1/3 mm too small)  32          none: the girth is above every width in size 24
+    EU     40 (tie, 53 1/3 mm too big)    32          narrow
+
+    """
+  with_tool(() => {
+    expect run_on(scales, "convert 200 Mondopoint EU --girth 205mm")
+      == CommandResult { stdout: expected }
+  })
+}
+
 // The model has no fractions. It counts sizes in halves, and lengths in ticks of 1/240 mm, and it
 // looks at every size on offer.
 const ticks_per_mm = 240
@@ -342,8 +399,21 @@ fn ModelScale.rows(self, name: Str, foot: Int) -> List<Text> {
 
   least = offered.map(halves => (@foot_ticks(halves) - foot).abs()).min()
   nearest = offered.filter(halves => (@foot_ticks(halves) - foot).abs() == least)
-  mark = if nearest.size > 1 { " (tie)" } else { "" }
-  nearest.map(halves => "{name}|{size_text(halves)}{mark}|{name}{halves}")
+  nearest.map(halves => {
+    "{name}|{size_text(halves)}{mark(nearest.size > 1, @foot_ticks(halves) - foot)}|{name}{halves}"
+  })
+}
+
+// What follows a size that's made for a foot `excess` ticks longer than the one that gets it.
+fn mark(is_tie: Bool, excess: Int) -> Text {
+  amount = length_of(excess.abs()).text_in(:millimeter)
+  way = if excess > 0 { "big" } else { "small" }
+  match (is_tie, excess.abs() > five_mm) {
+    (false, false) => ""
+    (true, false) => " (tie)"
+    (false, true) => " ({amount} too {way})"
+    (true, true) => " (tie, {amount} too {way})"
+  }
 }
 
 // Runs a command, and returns the same columns of what it prints, having checked the foot.

@@ -90,6 +90,18 @@ pub proof fn same_difference(difference: Ratio, a: Ratio, b: Ratio, c: Ratio, d:
   claim difference.equals(c.minus(d))
 }
 
+pub proof fn same_distance(distance: Ratio, a: Ratio, b: Ratio, c: Ratio, d: Ratio) {
+  require distance.equals(a.distance(b)), a.equals(c), b.equals(d)
+  claim distance.equals(c.distance(d))
+
+  same_order(a, b, c, d)
+  if b.at_most(a) {
+    same_difference(distance, a, b, c, d)
+  } else {
+    same_difference(distance, b, a, d, c)
+  }
+}
+
 pub proof fn same_product(product: Ratio, a: Ratio, b: Ratio, c: Ratio, d: Ratio) {
   require product.equals(a.times(b)), a.equals(c), b.equals(d)
   claim product.equals(c.times(d))

@@ -22,13 +22,28 @@ fn width_text(scale: Scale, size: Fraction, girth: Length?) -> Text {
   }
 }
 
+fn size_text(scale: Scale, size: Fraction, foot: Length, is_tie: Bool) -> Text {
+  var notes: List<Text> = if is_tie { ["tie"] } else { [] }
+  match scale.warning_for(size, foot) {
+    some(:too_small(amount)) => notes.push("{amount.text_in(:millimeter)} too small")
+    some(:too_big(amount)) => notes.push("{amount.text_in(:millimeter)} too big")
+    none => {}
+  }
+
+  if notes.is_empty() { mixed(size) } else { "{mixed(size)} ({notes.join(", ")})" }
+}
+
+fn size_and_width(scale: Scale, size: Fraction, foot: Foot, is_tie: Bool = false) -> (Text, Text) {
+  (size_text(scale, size, foot.length, is_tie), width_text(scale, size, foot.girth))
+}
+
 // A tie takes two rows, since each of its sizes has a width of its own.
 fn rows_for(scale: Scale, foot: Foot) -> List<List<Text>> {
   cells: List<(Text, Text)> = match scale.fit(foot.length) {
-    :size(size) => [(mixed(size), width_text(scale, size, foot.girth))]
+    :size(size) => [size_and_width(scale, size, foot)]
     :tie(smaller, larger) => [
-      ("{mixed(smaller)} (tie)", width_text(scale, smaller, foot.girth)),
-      ("{mixed(larger)} (tie)", width_text(scale, larger, foot.girth)),
+      size_and_width(scale, smaller, foot, is_tie: true),
+      size_and_width(scale, larger, foot, is_tie: true),
     ]
     :too_short(smallest) => [("too short: sizes start at {mixed(smallest)}", "none: no size fits")]
     :too_long(largest) => [("too long: sizes end at {mixed(largest)}", "none: no size fits")]

@@ -162,6 +162,42 @@ pub fn Scale.fit(self, foot: Length) -> Fit {
   fit
 }
 
+// How far a size is from a foot that it doesn't fit.
+pub type Warning = too_small(Length) | too_big(Length)
+
+pub fn Scale.warning_for(self, size: Fraction, foot: Length) -> Warning? {
+  claim (result is none) == @is_within_5_mm(size, foot)
+
+  // The amount is just what lies between this foot and the one that the size is made for.
+  claim if result is some(:too_small(amount)) {
+    amount.mm.is_positive() and amount.mm.equals(foot.mm.value().minus(@foot_mm(size.value())))
+  }
+
+  claim if result is some(:too_big(amount)) {
+    amount.mm.is_positive() and amount.mm.equals(@foot_mm(size.value()).minus(foot.mm.value()))
+  }
+
+  made_for = @foot_for(size)
+  amount = Length { mm: foot.mm.distance(made_for.mm) }
+  tolerance = Fraction(tolerance_mm)
+  proof ratio.same_order(
+    foot.mm.value(),
+    made_for.mm.value(),
+    foot.mm.value(),
+    @foot_mm(size.value()),
+  )
+  proof ratio.same_distance(
+    amount.mm.value(),
+    foot.mm.value(),
+    made_for.mm.value(),
+    foot.mm.value(),
+    @foot_mm(size.value()),
+  )
+  proof ratio.same_order(amount.mm.value(), tolerance.value(), @misfit(size, foot), ratio.whole(5))
+  if amount.mm.is_at_most(tolerance) { return none }
+  if made_for.mm.is_below(foot.mm) { :too_small(amount) } else { :too_big(amount) }
+}
+
 // It doesn't matter how a scale's sizes are written, ordered or repeated.
 pub proof fn same_sizes_fit_alike(scale: Scale, rewritten: Scale, foot: Length) {
   require identical(rewritten, Scale { ..scale, sizes: rewritten.sizes })

@@ -30,6 +30,18 @@ head -n 26 scales.txt > one.txt
 grep -q '^S1  *8  ' out
 if grep -q tie out; then echo "expected no tie"; exit 1; fi
 
+# Size 1 reaches down to 7 11/12 inches, which is found without listing its neighbors.
+"$PROGRAM" foot '7 11/12 in' > out
+expect_line 'S2000 1 3/4 none: no girth was given'
+"$PROGRAM" foot '7.9166 in' > out
+[ "$(grep -c 'too short: sizes start at 1 ' out)" = 2000 ]
+
+# A size that misses by 5 mm and a 2,000th decimal place has a warning, with all of those places.
+printf '[Gap]\nunit = mm\nstart = size 0 at 0\nstep = 1\ntoe room = 0\nsizes = 250; 280\n' > gap.txt
+places=$(printf '%02000d' 1)
+"$PROGRAM" foot "255.${places}mm" --scales gap.txt > out
+grep -qF "250 (5.$places mm too small)" out
+
 code=0
 "$PROGRAM" foot 26cm --scales missing > out 2> err || code=$?
 [ "$code" = 1 ]
