@@ -127,6 +127,14 @@ test "a scale is named in full" with scenarios {
   })
 }
 
+test "an invisible character makes a name a different one" with scenarios {
+  scales: List<Text> = [mm_scale("A\u{200b}", "250"), mm_scale("A", "260")]
+  with_tool(() => {
+    expect run_on(scales, "convert 250 A\u{200b}").exit_code == 0
+    expect run_on(scales, "convert 250 A") == refusal(2, "A has no size 250")
+  })
+}
+
 test "arguments may be pasted with no-break spaces" with scenarios {
   with_tool(() => {
     write_file("scales.txt", shipped.replace("US-men", "US men"))

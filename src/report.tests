@@ -49,6 +49,18 @@ test "a label is the same one however its accents were typed" {
   expect width_text(scale, Fraction(26), mm(260)) == "tr\u{e8}s large"
 }
 
+test "an invisible character makes a label a different one" {
+  scale = scale_file.parse(chart + "\nwidths 26 = E: 26; E\u{200b}: 26")[0]
+  expect width_text(scale, Fraction(26), mm(260))
+    == "none: the table gives E and E\u{200b} for this girth"
+}
+
+test "a row for a size that isn't on offer is accepted, and changes nothing" {
+  foot = Foot { length: mm(each(300, 310)), girth: mm(260) }
+  expect sizes_for(scale_file.parse(chart + "\nwidths 31 = E: 26"), foot)
+    == sizes_for(scale_file.parse(chart), foot)
+}
+
 test "a foot that's off the scale gets no size" {
   expect rows(mm(100)) == ["A|too short: sizes start at 20|10|none: no size fits"]
   expect rows(mm(400)) == ["A|too long: sizes end at 30|40|none: no size fits"]
