@@ -66,10 +66,9 @@ pub proof fn outside_radius(center: Ratio, radius: Ratio, low: Ratio, high: Rati
   require low.equals(center.minus(radius)), high.equals(center.plus(radius))
   claim radius.at_most(center.distance(a)) == (a.at_most(low) or high.at_most(a))
 
+  // Each bound is swapped for the sum or the difference that it equals.
   same_order(a, low, a, center.minus(radius))
   same_order(a, high, a, center.plus(radius))
-  prove a.at_most(center.minus(radius)) == radius.at_most(center.minus(a))
-  prove center.plus(radius).at_most(a) == radius.at_most(a.minus(center))
 }
 
 // Each of these swaps the operands `a` and `b` for `c` and `d`, which have the same values.
@@ -95,11 +94,6 @@ pub proof fn same_distance(distance: Ratio, a: Ratio, b: Ratio, c: Ratio, d: Rat
   claim distance.equals(c.distance(d))
 
   same_order(a, b, c, d)
-  if b.at_most(a) {
-    same_difference(distance, a, b, c, d)
-  } else {
-    same_difference(distance, b, a, d, c)
-  }
 }
 
 pub proof fn same_product(product: Ratio, a: Ratio, b: Ratio, c: Ratio, d: Ratio) {
@@ -134,11 +128,6 @@ pub proof fn undo_quotient(quotient: Ratio, a: Ratio, b: Ratio) {
 pub proof fn stretch_order(a: Ratio, b: Ratio, factor: Ratio) {
   require factor.top > 0
   claim a.times(factor).at_most(b.times(factor)) == a.at_most(b)
-}
-
-pub proof fn stretched_multiple(stretched: Ratio, a: Ratio, factor: Ratio, count: Ratio) {
-  require stretched.equals(a.times(factor))
-  claim stretched.times(count).equals(a.times(count).times(factor))
 }
 
 // If the gap from `b` to `a` is the gap from `d` to `c` stretched, they're in the same order.

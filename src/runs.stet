@@ -199,6 +199,5 @@ pub fn Run.has_between(self, low: Fraction, high: Fraction) -> Bool {
   proof @grid.index_of_point(@grid.first, 0)
   if @last.is_at_most(low) { return false }
   next = if low.is_below(@grid.first) { @grid.first } else { @grid.above(low) }
-  prove @offers(next)
   next.is_below(high)
 }

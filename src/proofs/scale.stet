@@ -15,6 +15,8 @@ proof fn Scale.undo_sizing(self, size: Ratio, foot: Ratio) {
   // Each step undoes one operation, from the outermost inward.
   ratio.undo_sum(size, start, growth.over(step))
   ratio.undo_quotient(size.minus(start), growth, step)  // The step.
+
+  // Then the last at the start size.
   ratio.undo_difference(size.minus(start).times(step), last, @start_last.mm.value())
 
   // The toe room is the last to come off.
@@ -151,7 +153,6 @@ proof fn Scale.half_gap_in_mm(self, exact: Fraction, foot: Length, end: Fraction
 
   // Both distances are stretched by the step, which keeps their order.
   @order_in_mm(exact, foot, end.value())
-  ratio.stretched_multiple(@misfit(end, foot), overhang, step, two)
   @gap_in_mm(end.value(), other.value())
   ratio.stretch_gap(
     @foot_mm(end.value()),
