@@ -206,6 +206,7 @@ pub proof fn same_sizes_fit_alike(scale: Scale, rewritten: Scale, foot: Length) 
     if rewritten.fit(foot) returns other { fit == other }
   }
 
+  // The claims of `fit` mean the same on both scales, and they leave room for just one answer.
   prove every size: Fraction {
     scale.foot_mm(size.value()) == rewritten.foot_mm(size.value())
   }
