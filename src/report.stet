@@ -12,6 +12,7 @@ pub data Foot { length: Length, girth: Length? }
 fn width_text(scale: Scale, size: Fraction, girth: Length?) -> Text {
   match widths.look_up(scale.bands, size, girth) {
     :named(label) => label
+    :tie(narrower, wider) => "{narrower} or {wider} (tie)"
     :no_table => "none: this scale has no width table"
     :size_not_in_table => "none: the table has no row for size {mixed(size)}"
     :no_girth => "none: no girth was given"

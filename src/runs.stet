@@ -160,6 +160,10 @@ pub fn Run.of(first: Fraction, last: Fraction, interval: Fraction) -> Run? {
   if last.is_below(first) or landing != last { none } else { Run { grid, last } }
 }
 
+pub fn Run.only(size: Fraction) -> Run {
+  Run { grid: Grid { first: size, interval: Fraction(1) }, last: size }
+}
+
 pub fn Run.at_or_below(self, exact: Fraction) -> Fraction? {
   claim if result is some(found) { @offers(found) and at_most(found, exact) }
   claim every size: Fraction {

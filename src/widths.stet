@@ -16,6 +16,7 @@ pub data Band { sizes: Span, girths_mm: Span, label: Text }
 
 pub type Width =
   | named(Text)
+  | tie(narrower: Text, wider: Text)  // Only fittings can tie.
   | no_table
   | size_not_in_table
   | no_girth
