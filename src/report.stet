@@ -5,12 +5,11 @@ import ./fraction { Fraction }
 import ./length { Length }
 import ./numbers { mixed }
 import ./scale { Scale }
-import ./widths
 
 pub data Foot { length: Length, girth: Length? }
 
 fn width_text(scale: Scale, size: Fraction, girth: Length?) -> Text {
-  match widths.look_up(scale.bands, size, girth) {
+  match scale.width_for(size, girth) {
     :named(label) => label
     :tie(narrower, wider) => "{narrower} or {wider} (tie)"
     :no_table => "none: this scale has no width table"

@@ -1,9 +1,10 @@
 // A sizing scale, which ties size numbers to the lengths of feet.
+import ./fittings { Fittings }
 import ./fraction { Fraction, at_most }
 import ./length { Length }
 import ./ratio { Ratio }
 import ./sizes { Fit, Sizes }
-import ./widths { Band }
+import ./widths { Band, Width }
 
 part proofs/scale
 
@@ -17,6 +18,7 @@ pub data Scale {
   toe_room: Length,    // How much longer the last is than the foot.
   sizes: Sizes,
   bands: List<Band>,
+  fittings: Fittings? = none,  // These are for the sizes that no band covers.
 } where step.mm.is_positive()
 
 // The last grows by a step for each size past the start, and the foot is that less the toe room.
@@ -196,6 +198,15 @@ pub fn Scale.warning_for(self, size: Fraction, foot: Length) -> Warning? {
   proof ratio.same_order(amount.mm.value(), tolerance.value(), @misfit(size, foot), ratio.whole(5))
   if amount.mm.is_at_most(tolerance) { return none }
   if made_for.mm.is_below(foot.mm) { :too_small(amount) } else { :too_big(amount) }
+}
+
+// Rows of widths are the maker's exceptions, so a size that has one never goes by the fittings.
+pub fn Scale.width_for(self, size: Fraction, girth: Length?) -> Width {
+  if @fittings is some(graded) and not widths.covers_size(@bands, size) {
+    return graded.choose(size, girth else return :no_girth)
+  }
+
+  widths.look_up(@bands, size, girth)
 }
 
 // It doesn't matter how a scale's sizes are written, ordered or repeated.

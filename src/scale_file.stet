@@ -1,5 +1,6 @@
 // Reads the user's file of scales. README.md describes its layout.
 import unicode
+import ./fittings { Fittings }
 import ./fraction { Fraction }
 import ./length { Length, Unit, split_unit }
 import ./numbers
@@ -59,7 +60,7 @@ fn read_start(entry: Entry, unit: Unit) -> (Fraction, Length) {
 
 fn read_step(entry: Entry, unit: Unit) -> Length {
   step = read_length(entry, entry.value, unit)
-  if not step.mm.is_positive() { fail mistake(entry, "the step has to be above 0") }
+  if not step.mm.is_positive() { fail mistake(entry, "the {entry.key} has to be above 0") }
   step
 }
 
@@ -127,6 +128,56 @@ fn read_bands(entry: Entry, written_sizes: Str, unit: Unit) -> List<Band> {
   })
 }
 
+fn read_fitting(entry: Entry, cell: Str, unit: Unit) -> (Text, Length) {
+  if cell.cut(':') is (label, some(girth)) and not label.is_blank() {
+    return (read_label(entry, label), read_length(entry, girth, unit))
+  }
+
+  fail mistake(entry, "expected a label and its one girth, as in 'E: 230'")
+}
+
+// Reads the cells of a line such as "fittings 8 = E: 9; F: 9 1/4", as labels by their girths.
+fn read_girths(entry: Entry, unit: Unit) -> Map<Fraction, Text> {
+  var labels = Map<Fraction, Text>(), seen = Set<Text>()
+  for cell in entry.value.split_text(";") {
+    (label, girth) = read_fitting(entry, cell, unit)
+    if not girth.mm.is_positive() {
+      fail mistake(entry, "the girth of {label} has to be above 0")
+    }
+
+    if not seen.add(label) {
+      fail mistake(entry, "there's already a fitting named {label}")
+    }
+
+    if labels.get(girth.mm) is some(other) {
+      fail mistake(entry, "{other} and {label} have the same girth")
+    }
+
+    labels[girth.mm] = label
+  }
+
+  labels
+}
+
+// A scale has one `fittings` line and one `girth step` line, or neither.
+fn read_fittings(section: Section, unit: Unit) -> Fittings? {
+  rows = section.entries.filter(entry => entry.key.starts_with("fittings "))
+  steps = section.entries.filter(entry => entry.key == "girth step")
+  name = section.name
+  match (rows, steps) {
+    ([], []) => none
+    ([row], [step]) => Fittings {
+      base_size: read_number(row, row.key.trim_prefix("fittings ")),
+      labels: read_girths(row, unit),
+      step: read_step(step, unit),
+    }
+    ([row], []) => fail mistake(row, "{name} has no 'girth step' line to go with this one")
+    ([], [step]) => fail mistake(step, "{name} has no 'fittings' line to go with this one")
+    ([_, repeat, ..], _) => fail mistake(repeat, "{name} already has a 'fittings' line")
+    (_, [_, repeat, ..]) => fail mistake(repeat, "{name} already has a 'girth step' line")
+  }
+}
+
 fn only_entry(section: Section, key: Str) -> Entry {
   claim succeeds == (section.entries.count(other => other.key == key) == 1)
   claim if succeeds {
@@ -144,14 +195,17 @@ fn only_entry(section: Section, key: Str) -> Entry {
 
 fn check_keys(section: Section) {
   claim succeeds == every entry in section.entries {
-    required_keys.has(entry.key) or entry.key.starts_with("widths ")
+    required_keys.has(entry.key)
+      or entry.key.starts_with("widths ")
+      or entry.key.starts_with("fittings ")
+      or entry.key == "girth step"
   }
 
   for entry in section.entries {
-    if not required_keys.has(entry.key) and not entry.key.starts_with("widths ") {
-      expected = required_keys.join(", ")
-      fail mistake(entry, "unknown key '{entry.key}': expected {expected} or widths SIZE")
-    }
+    if required_keys.has(entry.key) or entry.key == "girth step" { continue }
+    if entry.key.starts_with("widths ") or entry.key.starts_with("fittings ") { continue }
+    expected = "{required_keys.join(", ")}, widths SIZE, fittings SIZE or girth step"
+    fail mistake(entry, "unknown key '{entry.key}': expected {expected}")
   }
 }
 
@@ -159,13 +213,29 @@ spec fn cell_count(entries: [Entry]) -> Int {
   entries.sum(entry => if entry.key.starts_with("widths ") { part_count(entry) } else { 0 })
 }
 
+// Whether there's one line of fittings, with a fitting for each cell, and one girth step, or
+// neither.
+spec fn are_fittings_read(section: Section, graded: Fittings?) -> Bool {
+  expected = if graded is none { 0 } else { 1 }
+  section.entries.count(entry => entry.key.starts_with("fittings ")) == expected
+    and section.entries.count(entry => entry.key == "girth step") == expected
+    and every entry in section.entries {
+      if entry.key.starts_with("fittings ") {
+        graded is some(found) and found.labels.size == part_count(entry)
+      }
+    }
+}
+
 // Whether each line is a row of widths or the only one with a known key, and the scale has a band
 // for each cell of those rows and a run for each range of sizes.
 spec fn is_all_read(section: Section, scale: Scale) -> Bool {
   scale.name == section.name
     and scale.bands.size == cell_count(section.entries)
+    and are_fittings_read(section, scale.fittings)
     and every entry in section.entries {
       (entry.key.starts_with("widths ")
+          or entry.key.starts_with("fittings ")
+          or entry.key == "girth step"
           or (required_keys.has(entry.key)
             and section.entries.count(other => other.key == entry.key) == 1))
         and if entry.key == "sizes" { scale.sizes.runs.size == part_count(entry) }
@@ -193,7 +263,16 @@ fn read_scale(section: Section) -> Scale {
     if entry.key.strip_prefix("widths ") is some(row) { bands.append(read_bands(entry, row, unit)) }
   }
 
-  Scale { name: section.name, start_size, start_last, step, toe_room, sizes: offered, bands }
+  Scale {
+    name: section.name,
+    start_size,
+    start_last,
+    step,
+    toe_room,
+    sizes: offered,
+    bands,
+    fittings: read_fittings(section, unit),
+  }
 }
 
 // Returns the scales in the file's order, or fails with a Mistake.

@@ -46,11 +46,13 @@ test "a unit at either end of a range is for both" {
     == parse(valid)
 }
 
-// Returns the mistake that's reported after an edit of the valid file.
-fn after(before: Str, edited: Str) -> Text {
-  _ = parse(valid.replace(before, edited)) catch e { return "{e.line}: {e.message}" }
+fn outcome(text: Str) -> Text {
+  _ = parse(text) catch e { return "{e.line}: {e.message}" }
   "accepted"
 }
+
+// Returns the mistake that's reported after an edit of the valid file.
+fn after(before: Str, edited: Str) -> Text { outcome(valid.replace(before, edited)) }
 
 test "each mistake is reported with its line" {
   expect after("= in", "= ft") == "2: the unit has to be mm, cm or in"
@@ -71,6 +73,59 @@ test "each mistake is reported with its line" {
   expect after("F:", each("E 8-9, F:", "E 230mm F:", "E ½ F:")).contains("has a number inside it")
   expect after("= F:", "== F:").starts_with("7: a label can't have '=' in it")
   expect after("260 mm", "260 mm\n[uk]") == "8: there's already a scale named uk"
+}
+
+const graded = valid + "\nfittings 2½ = F: 9 1/4; extra wide: 25 cm; E: 9\ngirth step = 1/4"
+
+test "fittings are read in any order, and needn't be for a size on offer" {
+  labels: List<(Fraction, Text)> = [
+    (Fraction(2286, 10), "E"),
+    (Fraction(23495, 100), "F"),
+    (Fraction(250), "extra wide"),
+  ]
+  step = Length { mm: Fraction(635, 100) }
+  expected = Fittings { base_size: Fraction(5, 2), labels: Map.of_pairs(labels), step }
+  expect parse(graded) == [Scale { ..parse(valid)[0], fittings: expected }]
+}
+
+fn after_in_graded(before: Str, edited: Str) -> Text { outcome(graded.replace(before, edited)) }
+
+test "the two lines of fittings come together, and each once" {
+  expect after_in_graded("girth step", "#") == "8: UK has no 'girth step' line to go with this one"
+  expect after_in_graded("fittings", "#") == "9: UK has no 'fittings' line to go with this one"
+  expect outcome(graded + "\nfittings {each("2½", "9")} = G: 10")
+    == "10: UK already has a 'fittings' line"
+  expect outcome(graded + "\ngirth step = 1/4") == "10: UK already has a 'girth step' line"
+  expect after_in_graded("fittings 2½", "fittings")
+    == "8: unknown key 'fittings': expected unit, start, step, toe room, sizes, widths SIZE, "
+      + "fittings SIZE or girth step"
+}
+
+test "fittings have no ranges" {
+  expect after_in_graded("2½", "2 to 3")
+    == "8: expected a number such as 8, 8.5 or 8 1/2, but found '2 to 3'"
+  expect after_in_graded("E: 9", "E: 9 to 9")
+    == "8: expected a length such as 8 1/3 or 15 mm, but found '9 to 9'"
+  expect after_in_graded("= 1/4", "= 1/4 to 1/2")
+    == "9: expected a length such as 8 1/3 or 15 mm, but found '1/4 to 1/2'"
+}
+
+test "each fitting has a label and a girth of its own" {
+  expect after_in_graded("E:", "F:") == "8: there's already a fitting named F"
+  expect after_in_graded("E:", "\u{e8}: 8; e\u{300}:")
+    == "8: there's already a fitting named \u{e8}"
+  expect after_in_graded("E:", "f:") == "accepted"
+  expect after_in_graded("25 cm", "228.6 mm") == "8: extra wide and E have the same girth"
+  expect after_in_graded("E: 9", each("E 9", ": 9", ""))
+    == "8: expected a label and its one girth, as in 'E: 230'"
+  expect after_in_graded("wide: 25 cm;", "wide 25 cm,").contains("has a number inside it")
+}
+
+test "a fitting's girth and the girth step are above 0" {
+  expect after_in_graded("E: 9", "E: 0") == "8: the girth of E has to be above 0"
+  expect after_in_graded("E: 9", "E: -9") == "8: a length can't be negative"
+  expect after_in_graded("= 1/4", "= 0") == "9: the girth step has to be above 0"
+  expect after_in_graded("= 1/4", "= -1/4") == "9: a length can't be negative"
 }
 
 // Labels as charts have them. Some are numbers, or look like girths.

@@ -58,6 +58,10 @@ spec fn has_narrower(bands: [Band], size: Fraction, girth: Length) -> Bool {
   }
 }
 
+pub fn covers_size(bands: [Band], size: Fraction) -> Bool {
+  bands.any(band => band.sizes.has(size))
+}
+
 fn labels_for(bands: [Band], size: Fraction, girth: Length) -> List<Text> {
   claim every label in result { gives(bands, size, girth, label) }
   claim every band in bands {
@@ -127,7 +131,7 @@ pub fn look_up(bands: [Band], size: Fraction, girth: Length?) -> Width {
   }
 
   if bands.is_empty() { return :no_table }
-  if not bands.any(band => band.sizes.has(size)) { return :size_not_in_table }
+  if not covers_size(bands, size) { return :size_not_in_table }
   measured = girth else return :no_girth
   labels = labels_for(bands, size, measured)
   match labels {
