@@ -15,6 +15,16 @@ pub data Fittings {
 
 fn Fittings.growth_to(self, size: Fraction) -> Fraction { size.minus(@base_size).times(@step.mm) }
 
+// Returns the label of a fitting whose girth isn't above 0 in this size, if there is one.
+pub fn Fittings.vanished_in(self, size: Fraction) -> Text? {
+  growth = @growth_to(size)
+  for base, label in @labels {
+    if not base.plus(growth).is_positive() { return label }
+  }
+
+  none
+}
+
 fn Fittings.label_of(self, base: Fraction) -> Text {
   @labels.get(base) else panic("only a fitting's girth is chosen")
 }

@@ -164,6 +164,8 @@ pub fn Run.only(size: Fraction) -> Run {
   Run { grid: Grid { first: size, interval: Fraction(1) }, last: size }
 }
 
+pub fn Run.first(self) -> Fraction { @grid.first }
+
 pub fn Run.at_or_below(self, exact: Fraction) -> Fraction? {
   claim if result is some(found) { @offers(found) and at_most(found, exact) }
   claim every size: Fraction {

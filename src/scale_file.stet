@@ -159,17 +159,26 @@ fn read_girths(entry: Entry, unit: Unit) -> Map<Fraction, Text> {
   labels
 }
 
+// Girths grow with the size, so they're above 0 in every size if they are in the smallest.
+fn check_girths(row: Entry, graded: Fittings, offered: Sizes) {
+  smallest = offered.smallest()
+  if graded.vanished_in(smallest) is some(label) {
+    fail mistake(row, "the girth of {label} isn't above 0 in size {numbers.mixed(smallest)}")
+  }
+}
+
 // A scale has one `fittings` line and one `girth step` line, or neither.
-fn read_fittings(section: Section, unit: Unit) -> Fittings? {
+fn read_fittings(section: Section, unit: Unit, offered: Sizes) -> Fittings? {
   rows = section.entries.filter(entry => entry.key.starts_with("fittings "))
   steps = section.entries.filter(entry => entry.key == "girth step")
   name = section.name
   match (rows, steps) {
     ([], []) => none
-    ([row], [step]) => Fittings {
-      base_size: read_number(row, row.key.trim_prefix("fittings ")),
-      labels: read_girths(row, unit),
-      step: read_step(step, unit),
+    ([row], [step]) => {
+      base_size = read_number(row, row.key.trim_prefix("fittings "))
+      graded = Fittings { base_size, labels: read_girths(row, unit), step: read_step(step, unit) }
+      check_girths(row, graded, offered)
+      graded
     }
     ([row], []) => fail mistake(row, "{name} has no 'girth step' line to go with this one")
     ([], [step]) => fail mistake(step, "{name} has no 'fittings' line to go with this one")
@@ -271,7 +280,7 @@ fn read_scale(section: Section) -> Scale {
     toe_room,
     sizes: offered,
     bands,
-    fittings: read_fittings(section, unit),
+    fittings: read_fittings(section, unit, offered),
   }
 }
 

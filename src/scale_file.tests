@@ -128,6 +128,14 @@ test "a fitting's girth and the girth step are above 0" {
   expect after_in_graded("= 1/4", "= -1/4") == "9: a length can't be negative"
 }
 
+test "a fitting's girth is above 0 in every size on offer, even one that has a row" {
+  // E loses a quarter of an inch for each size below 2 1/2, and so has no girth left at -33 1/2.
+  expect after_in_graded("; 16", "; -33.4") == "accepted"
+  expect after_in_graded("; 16", "; -33.5") == "8: the girth of E isn't above 0 in size -33 1/2"
+  expect after_in_graded("; 16", "; -34 to 0\nwidths -34 to 0 = E: 1")
+    == "9: the girth of E isn't above 0 in size -34"
+}
+
 // Labels as charts have them. Some are numbers, or look like girths.
 table ChartLabel | written: Str {
   letter         | "E"

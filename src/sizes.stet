@@ -156,6 +156,15 @@ fn Sizes.at_or_above(self, exact: Fraction) -> Fraction? {
   best
 }
 
+pub fn Sizes.smallest(self) -> Fraction {
+  var smallest = @runs[0].first()
+  for run in @runs {
+    if run.first().is_below(smallest) { smallest = run.first() }
+  }
+
+  smallest
+}
+
 pub fn Sizes.has(self, size: Fraction) -> Bool {
   claim result == @offers(size)
 

@@ -80,6 +80,7 @@ test "matches a search of every size" (one: ModelRun, others: List<ModelRun>, ma
   }
 
   sizes = Sizes { runs }
+  expect sizes.smallest() == twelfths(smallest)
 
   // No end reaches further than 8 twelfths.
   for exact in smallest - 10..=largest + 10 {
