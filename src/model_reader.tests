@@ -3,6 +3,7 @@
 // number by its shape.
 import big { Integer }
 import unicode
+import ./fittings { Fittings }
 import ./fraction { Fraction }
 import ./length { Length }
 import ./runs { Run }
@@ -119,6 +120,27 @@ fn band(row: [Text], cell: Str, scale_unit: Fraction) -> Band? {
   Band { sizes: try size_span(row), girths_mm, label: unicode.nfc(label.trim()) }
 }
 
+fn fitting(cell: Str, scale_unit: Fraction) -> (Fraction, Text)? {
+  [label, written] = cell.split(':').list() else return none
+  girth = try length(words(written), scale_unit)
+  if is_label(label) and girth.mm.is_positive() {
+    (girth.mm, unicode.nfc(label.trim()))
+  } else {
+    none
+  }
+}
+
+fn are_distinct(cells: [(Fraction, Text)]) -> Bool {
+  cells.all(cell => cells.count(other => other.0 == cell.0 or other.1 == cell.1) == 1)
+}
+
+fn have_girths(graded: Fittings, runs: [Run]) -> Bool {
+  runs.all(run => {
+    loss = graded.base_size.minus(run.first()).times(graded.step.mm)
+    graded.labels.keys().all(girth => loss.is_below(girth))
+  })
+}
+
 // Returns what `read_part` makes of each part of a list, or none unless it can read them all.
 fn each_part<T>(value: Str, read_part: fn(Str) -> T?) -> List<T>? {
   var items = List<T>()
@@ -131,6 +153,8 @@ fn Reading.add_scale(edit self, block: Block) {
   mm = mm_per(unit) else Fraction(1)
   var seen = Set<Text>(), bands = List<Band>(), runs: List<Run>? = none
   var size: Fraction? = none, last: Length? = none, step: Length? = none, room: Length? = none
+  var base: Fraction? = none, cells: List<(Fraction, Text)>? = none, girth_step: Length? = none
+  var fittings_at = 0, girth_step_at = 0
 
   for line in block.lines {
     written = words(line.value)
@@ -140,7 +164,20 @@ fn Reading.add_scale(edit self, block: Block) {
         bands.append(row else [])
         row is not none
       }
+      ["fittings", _, ..] if fittings_at > 0 => false
+      ["fittings", _, ..] => {
+        fittings_at = line.number
+        base = number(line.key[1..])
+        cells = each_part(line.value, cell => fitting(cell, mm))
+        base is not none and cells is some(found) and are_distinct(found)
+      }
       _ if not seen.add(line.key.join(" ")) => false
+      ["girth", "step"] => {
+        girth_step_at = line.number
+        girth_step = length(written, mm)
+        if girth_step is some(found) and not found.mm.is_positive() { girth_step = none }
+        girth_step is not none
+      }
       ["unit"] => mm_per(line.value) is not none
       ["start"] if written.has("at") and written[0] == "size" => {
         (before, after) = sides(written[1..], "at")
@@ -170,6 +207,14 @@ fn Reading.add_scale(edit self, block: Block) {
     @bad_lines.push(block.number)
   }
 
+  if (fittings_at > 0) != (girth_step_at > 0) { @bad_lines.push(max(fittings_at, girth_step_at)) }
+
+  var graded: Fittings? = none
+  if (base, cells, girth_step, runs) is (some(base_size), some(pairs), some(growth), some(all)) {
+    found = Fittings { base_size, labels: Map.of_pairs(pairs), step: growth }
+    if have_girths(found, all) { graded = found } else { @bad_lines.push(fittings_at) }
+  }
+
   if @bad_lines.is_empty()
       and (size, last, step, room, runs)
         is (some(start_size), some(start_last), some(growth), some(toe_room), some(all)) {
@@ -182,6 +227,7 @@ fn Reading.add_scale(edit self, block: Block) {
       toe_room,
       sizes,
       bands,
+      fittings: graded,
     })
   }
 }

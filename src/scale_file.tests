@@ -221,7 +221,8 @@ fn expect_as_model(text: Str) {
   expect reading == model_reader.Reading { scales }
 }
 
-// A second scale lets damage merge two of them, and a second row lets it lose one.
+// A second scale lets damage merge two of them, and a second row lets it lose one. One slip can
+// give two fittings the same label or girth, or leave one with no girth in the smallest size.
 const two_scales = """
   {valid}
   [UK2] # Made up
@@ -230,13 +231,16 @@ const two_scales = """
   toe room = 0
   start = size 1 at 2 in
   step = .5
+  girth step = 2
   unit = cm
   widths 9 = C: 27
+  Fittings 9 = A: 27; AA: 21; 7: 217mm
   """
 
 test "the model reads the files that are about to be damaged" {
   expect model_reader.read_file(two_scales).scales.map(scale => scale.bands.size) == [2, 4]
-  expect_as_model(each(valid, two_scales))
+  expect model_reader.read_file(two_scales).scales[1].fittings?.labels.size == 3
+  expect_as_model(each(valid, graded, two_scales))
 }
 
 const typos = [
@@ -281,7 +285,7 @@ test "a word that's dropped or changed is read as the model reads it" {
 data Damage { position: u16, byte: u8? }
 
 test "a damaged file is read as the model reads it" (first: Damage, more: List<Damage>) {
-  var damaged = copy each(valid, two_scales).bytes
+  var damaged = copy each(valid, graded, two_scales).bytes
   for damage in [first] + more.first_items(2) {
     if damaged.is_empty() { return }
     at = Int(damage.position) % damaged.size
