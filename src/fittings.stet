@@ -3,7 +3,7 @@ import ./fraction { Fraction }
 import ./length { Length }
 import ./runs { Run }
 import ./sizes { Sizes }
-import ./widths { Width }
+import ./widths { Girth, Width }
 
 const tolerance_mm = 5  // A fitting that's further than this from a girth doesn't fit it.
 
@@ -43,4 +43,12 @@ pub fn Fittings.choose(self, size: Fraction, girth: Length) -> Width {
     :size(base) => :named(@label_of(base))
     :tie(narrower, wider) => :tie(@label_of(narrower), @label_of(wider))
   }
+}
+
+pub fn Fittings.girth_of(self, size: Fraction, label: Str) -> Girth {
+  for base, other in @labels {
+    if other == label { return :one(Length { mm: base.plus(@growth_to(size)) }) }
+  }
+
+  :no_such_width(@labels.values())
 }

@@ -43,6 +43,11 @@ test "an only fitting reaches 5 mm each way" {
   expect around(graded([(240, "M")]), 245) == [:named("M"), :named("M"), :too_wide]
 }
 
+test "a label gives its fitting's girth in the size" {
+  expect chart().girth_of(Fraction(15, 2), "G") == :one(mm(243))
+  expect chart().girth_of(Fraction(8), "g") == :no_such_width(["F", "H", "E", "G"])
+}
+
 // The model counts in half millimeters, and sorts the girths that the fittings have in the size.
 fn model(unsorted: [(Int, Text)], girth: Int) -> Width {
   row = unsorted.sorted()

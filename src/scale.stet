@@ -4,7 +4,7 @@ import ./fraction { Fraction, at_most }
 import ./length { Length }
 import ./ratio { Ratio }
 import ./sizes { Fit, Sizes }
-import ./widths { Band, Width }
+import ./widths { Band, Girth, Width }
 
 part proofs/scale
 
@@ -207,6 +207,14 @@ pub fn Scale.width_for(self, size: Fraction, girth: Length?) -> Width {
   }
 
   widths.look_up(@bands, size, girth)
+}
+
+pub fn Scale.girth_of(self, size: Fraction, label: Str) -> Girth {
+  if @fittings is some(graded) and not widths.covers_size(@bands, size) {
+    return graded.girth_of(size, label)
+  }
+
+  widths.girth_of(@bands, size, label)
 }
 
 // It doesn't matter how a scale's sizes are written, ordered or repeated.

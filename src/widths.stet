@@ -140,3 +140,17 @@ pub fn look_up(bands: [Band], size: Fraction, girth: Length?) -> Width {
     else => :ambiguous(labels)
   }
 }
+
+// What a size has for a label.
+pub type Girth = one(Length) | several | no_such_width(labels: List<Text>)
+
+pub fn girth_of(bands: [Band], size: Fraction, label: Str) -> Girth {
+  row = bands.filter(band => band.sizes.has(size))
+  first = row.first_where(band => band.label == label)
+    else return :no_such_width(Set.of(row.map(band => band.label)).keys())
+
+  mm = first.girths_mm.low
+  only = Span { low: mm, high: mm }
+  if row.any(band => band.label == label and band.girths_mm != only) { return :several }
+  :one(Length { mm })
+}

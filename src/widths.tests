@@ -61,18 +61,38 @@ fn model(cells: [Cell], size: Int, mm: Int?) -> Width {
   if measured > listed[listed.size - 1] { :too_wide } else { :between_widths }
 }
 
-test "every size and girth of a small table matches the model" (generated: List<Cell>) {
-  cells = generated.first_items(5)
-  bands = cells.map(cell => Band {
+fn bands_of(cells: [Cell]) -> List<Band> {
+  cells.map(cell => Band {
     sizes: span(cell.size, cell.size + cell.extra_sizes),
     girths_mm: span(2 * cell.low, 2 * cell.low + cell.extra_girths),
     label: cell.label.name,
   })
+}
 
+test "every size and girth of a small table matches the model" (generated: List<Cell>) {
+  cells = generated.first_items(5)
+  bands = bands_of(cells)
   for size in -1..=7 {
     expect look_up(bands, Fraction(size), none) == model(cells, size, none)
     for mm in -1..=10 {
       expect look_up(bands, Fraction(size), girth(mm)) == model(cells, size, mm)
+    }
+  }
+}
+
+test "a label has one girth only if that's all it covers in the size" (generated: List<Cell>) {
+  cells = generated.first_items(5)
+  for size in -1..=7 {
+    row = cells.filter(cell => cell.sizes().has(size))
+    for label in Label.all {
+      covered = Set.of(row.filter(cell => cell.label == label).flat_map(cell => cell.girths()))
+      expected: Girth = match covered.keys() {
+        [] => :no_such_width(Set.of(row.map(cell => Text(cell.label.name))).keys())
+        [mm] => :one(girth(mm))
+        else => :several
+      }
+
+      expect girth_of(bands_of(cells), Fraction(size), label.name) == expected
     }
   }
 }
