@@ -2,6 +2,7 @@ import cli
 import io
 import system
 import unicode
+import ./fraction { Fraction }
 import ./length { Length }
 import ./numbers
 import ./ratio
@@ -14,6 +15,7 @@ import ./sections { with_plain_spaces }
 data Options {
   scales: cli.File?,  // the file of scales (default: scales.txt)
   girth: Text?,       // the distance around the ball of the foot, such as 240mm
+  width: Text?,       // for convert: use the girth that this width has in the size, such as F
   command: Command,
 }
 
@@ -22,7 +24,10 @@ type Command =
   | convert(size: Text, from: Text, to: Text?)  // convert a size to one scale, or to all the others
 
 Options is cli.Cli {
-  scales as "-s --scales FILE", girth as "-g --girth GIRTH", command as "COMMAND"
+  scales as "-s --scales FILE",
+  girth as "-g --girth GIRTH",
+  width as "--width LABEL",
+  command as "COMMAND"
 }
 
 // Each case holds the message for the user.
@@ -63,20 +68,48 @@ fn find_scale(scales: [Scale], name: Str) -> Scale {
   }
 }
 
+// Finds the girth that a width has in a size.
+fn find_girth(source: Scale, size: Fraction, label: Str) -> Length {
+  name = "{source.name} {numbers.mixed(size)}"
+  match source.girth_of(size, label) {
+    :one(girth) if girth.mm.is_positive() => girth
+    :one(_) => fail Failure.bad_argument("the girth of {label} in {name} has to be above 0")
+    :several => fail Failure.bad_argument(
+      "{label} has more than one girth in {name}: give the one that you mean with --girth"
+    )
+    :no_such_width([]) => fail Failure.bad_argument("{name} has no width '{label}', or any other")
+    :no_such_width(labels) =>
+      fail Failure.bad_argument("{name} has no width '{label}'. It has: {labels.join("; ")}")
+  }
+}
+
 // A conversion goes by way of the foot, so that each scale adds its own toe room.
-fn convert(source: Scale, written_size: Str, targets: [Scale], girth: Length?) -> Text {
-  // Every size on offer is converted, unless its last leaves no room for a foot.
+fn convert(
+  source: Scale,
+  written_size: Str,
+  targets: [Scale],
+  girth: Length?,
+  width: Text?,
+) -> Text {
+  proved require girth is none or width is none
+
+  // Every size on offer is converted, unless its last leaves no room for a foot, or it has no one
+  // girth for the width.
   claim succeeds
     == (numbers.parse(with_plain_spaces(written_size)) is some(given)
       and source.sizes.offers(given)
-      and source.foot_mm(given.value()).top > 0)
+      and source.foot_mm(given.value()).top > 0
+      and if width is some(label) {
+        source.girth_of(given, label) is :one(found) and found.mm.is_positive()
+      })
 
   // The size that's converted is the one that was given.
-  claim before report.conversion(from, converted, to, foot) {
+  claim before report.conversion(from, converted, named, to, foot) {
     numbers.parse(with_plain_spaces(written_size)) == converted
       and from == source
       and to == targets
-      and foot.girth == girth
+      and named == width
+      and if width is none { foot.girth == girth }
   }
 
   size = numbers.parse(with_plain_spaces(written_size)) else fail Failure.bad_argument(
@@ -93,7 +126,12 @@ fn convert(source: Scale, written_size: Str, targets: [Scale], girth: Length?) -
     fail Failure.bad_scales("{source.name} leaves no room for a foot in size {numbers.mixed(size)}")
   }
 
-  report.conversion(source, size, targets, Foot { length, girth })
+  foot = Foot {
+    length,
+    girth: if width is some(label) { find_girth(source, size, label) } else { girth },
+  }
+
+  report.conversion(source, size, width, targets, foot)
 }
 
 fn targets_for(scales: [Scale], source: Scale, name: Str?) -> List<Scale> {
@@ -106,7 +144,19 @@ fn targets_for(scales: [Scale], source: Scale, name: Str?) -> List<Scale> {
   others
 }
 
+// Returns the label in the form that the file's labels are kept in.
+fn read_width(options: Options) -> Text? {
+  written = try options.width
+  if options.command is :foot(_) { fail Failure.bad_argument("--width is only for convert") }
+  if options.girth is not none {
+    fail Failure.bad_argument("give --width or --girth, but not both")
+  }
+
+  unicode.nfc(with_plain_spaces(written))
+}
+
 fn run(options: Options) {
+  width = read_width(options)
   girth: Length? = if options.girth is some(text) { read_measurement("girth", text) } else { none }
   scales = load_scales(if options.scales is some(file) { file.path() } else { "scales.txt" })
   output = match options.command {
@@ -114,7 +164,7 @@ fn run(options: Options) {
       report.sizes_for(scales, Foot { length: read_measurement("length", length), girth })
     :convert(size, from, to) => {
       source = find_scale(scales, from)
-      convert(source, size, targets_for(scales, source, to), girth)
+      convert(source, size, targets_for(scales, source, to), girth, width)
     }
   }
 

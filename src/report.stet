@@ -56,12 +56,20 @@ fn rows_for(scale: Scale, foot: Foot) -> List<List<Text>> {
 fn length_text(length: Length) -> Text { "{length.text_in(:millimeter)} ({length.text_in(:inch)})" }
 
 // Says which size is being converted, and then sizes the foot that it's made for.
-pub fn conversion(source: Scale, size: Fraction, targets: [Scale], foot: Foot) -> Text {
+pub fn conversion(
+  source: Scale,
+  size: Fraction,
+  width: Text?,
+  targets: [Scale],
+  foot: Foot,
+) -> Text {
   proved require source.sizes.offers(size)
   proved require foot.length.mm.equals(source.foot_mm(size.value()))
   claim before sizes_for(scales, sized) { scales == targets and sized == foot }
 
-  "From: {printf.replace_control_chars(source.name)} {mixed(size)}\n{sizes_for(targets, foot)}"
+  var origin = "{source.name} {mixed(size)}"
+  if width is some(label) { origin.add(", width {label}") }
+  "From: {printf.replace_control_chars(origin)}\n{sizes_for(targets, foot)}"
 }
 
 // Describes the foot, and gives its size on each scale.
