@@ -658,3 +658,35 @@ test "a foot near a midpoint, or 5 mm from a size, matches the model" (
     }
   })
 }
+
+// A scale with three fittings in place of its rows. Girths are in twelfths of the scale's unit.
+data GradedModel { scale: ModelScale, base_halves: Small, step_offset: Small, gap_offset: Small }
+
+fn GradedModel.step(self) -> Int { 1 + @step_offset / 4 }
+fn GradedModel.girth(self, at: Int) -> Int { @scale.twelfths(240, at * (1 + @gap_offset)) }
+
+fn GradedModel.girth_ticks(self, at: Int, halves: Int) -> Int {
+  (2 * @girth(at) + (halves - @base_halves) * @step()) * @scale.unit.ticks_per_twelfth / 2
+}
+
+fn GradedModel.text(self, name: Str) -> Text {
+  cells = [1, 2, 0].map(at => "W{at}: {@girth(at)}/12").join("; ")
+  @scale.text(name).cut_text("widths").0
+    + "fittings {@base_halves}/2 = {cells}\ngirth step = {@step()}/12\n"
+}
+
+test "a width converts as its girth does, and to itself on its own scale" (
+  a: GradedModel,
+  b: GradedModel,
+  pick: Small,
+) with scenarios {
+  halves = a.scale.offered()[pick % a.scale.offered().size]
+  at = each(0..3)
+  with_tool(() => {
+    by_width = run_on([a.text("A"), b.text("B")], "convert {halves}/2 A --width W{at}")
+    by_girth = run_command("convert {halves}/2 A -g {a.girth_ticks(at, halves)}/{ticks_per_mm}mm")
+    (origin, some(rest)) = by_girth.stdout.cut('\n') else panic("a conversion has several lines")
+    expect by_width == CommandResult { stdout: "{origin}, width W{at}\n{rest}" }
+    expect run_command("convert {halves}/2 A A --width W{at}").stdout.ends_with("  W{at}\n")
+  })
+}

@@ -42,6 +42,22 @@ places=$(printf '%02000d' 1)
 "$PROGRAM" foot "255.${places}mm" --scales gap.txt > out
 grep -qF "250 (5.$places mm too small)" out
 
+# 50,000 fittings, from the widest down, on a scale with a trillion sizes.
+awk 'BEGIN {
+  print "[Many]\nunit = mm\nstart = size 0 at 0\nstep = 1\ntoe room = 0"
+  printf "sizes = 1 to 1000000000000\ngirth step = 1/3\nfittings 250 = top: 60000"
+  for (at = 50000; at >= 1; at--) printf "; W%d: %d", at, 100 + at
+  print ""
+}' > many.txt
+
+"$PROGRAM" foot 253mm --girth 241.5mm --scales many.txt > out
+expect_line 'Many 253 253 W140 or W141 (tie)'
+"$PROGRAM" foot 253mm --girth "241.5${places}mm" --scales many.txt > out
+expect_line 'Many 253 253 W141'
+"$PROGRAM" convert 1000000000000 Many Many --width W1 --scales many.txt > out
+expect_line 'Many 1000000000000 1000000000000 W1'
+grep -q '^Girth: 333333333351 mm ' out
+
 code=0
 "$PROGRAM" foot 26cm --scales missing > out 2> err || code=$?
 [ "$code" = 1 ]
