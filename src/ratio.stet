@@ -144,6 +144,12 @@ pub proof fn shifted_gap(a: Ratio, b: Ratio, shift: Ratio) {
   claim a.minus(shift).minus(b.minus(shift)).equals(a.minus(b))
 }
 
+// Taking a shift off `a` leaves the same gap as adding it to `b`.
+pub proof fn moved_shift(shifted: Ratio, a: Ratio, b: Ratio, shift: Ratio) {
+  require shifted.equals(a.minus(shift))
+  claim a.minus(b.plus(shift)).equals(shifted.minus(b))
+}
+
 pub proof fn stretched_gap(a: Ratio, b: Ratio, factor: Ratio) {
   claim a.times(factor).minus(b.times(factor)).equals(a.minus(b).times(factor))
 }

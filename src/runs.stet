@@ -161,7 +161,13 @@ pub fn Run.of(first: Fraction, last: Fraction, interval: Fraction) -> Run? {
 }
 
 pub fn Run.only(size: Fraction) -> Run {
-  Run { grid: Grid { first: size, interval: Fraction(1) }, last: size }
+  claim every other: Fraction { result.offers(other) == (other == size) } by {
+    fraction.equal_by_value(other, size)
+  }
+
+  grid = Grid { first: size, interval: Fraction(1) }
+  proof grid.index_of_point(size, 0)
+  Run { grid, last: size }
 }
 
 pub fn Run.first(self) -> Fraction { @grid.first }

@@ -3,7 +3,7 @@ import ./fittings { Fittings }
 import ./fraction { Fraction, at_most }
 import ./length { Length }
 import ./ratio { Ratio }
-import ./sizes { Fit, Sizes }
+import ./sizes { Fit, Sizes, named_sizes }
 import ./widths { Band, Girth, Width }
 
 part proofs/scale

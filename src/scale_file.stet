@@ -138,8 +138,12 @@ fn read_fitting(entry: Entry, cell: Str, unit: Unit) -> (Text, Length) {
 
 // Reads the cells of a line such as "fittings 8 = E: 9; F: 9 1/4", as labels by their girths.
 fn read_girths(entry: Entry, unit: Unit) -> Map<Fraction, Text> {
+  claim if succeeds { result.size == part_count(entry) }
+
   var labels = Map<Fraction, Text>(), seen = Set<Text>()
-  for cell in entry.value.split_text(";") {
+  for at, cell in entry.value.split_text(";") {
+    invariant labels.size == at
+
     (label, girth) = read_fitting(entry, cell, unit)
     if not girth.mm.is_positive() {
       fail mistake(entry, "the girth of {label} has to be above 0")
@@ -169,6 +173,8 @@ fn check_girths(row: Entry, graded: Fittings, offered: Sizes) {
 
 // A scale has one `fittings` line and one `girth step` line, or neither.
 fn read_fittings(section: Section, unit: Unit, offered: Sizes) -> Fittings? {
+  claim if succeeds { are_fittings_read(section, result) }
+
   rows = section.entries.filter(entry => entry.key.starts_with("fittings "))
   steps = section.entries.filter(entry => entry.key == "girth step")
   name = section.name

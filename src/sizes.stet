@@ -25,6 +25,14 @@ spec fn is_nearer(exact: Fraction, size: Fraction, other: Fraction) -> Bool {
 
 spec fn is_same(a: Fraction, b: Fraction) -> Bool { at_most(a, b) and at_most(b, a) }
 
+// The smaller and the larger size that a fit names, which are the same unless it's a tie.
+pub spec fn named_sizes(fit: Fit) -> (Fraction, Fraction) {
+  match fit {
+    :size(size) | :too_short(size) | :too_long(size) => (size, size)
+    :tie(smaller, larger) => (smaller, larger)
+  }
+}
+
 // Whether the fit either names `other`, or is strictly nearer to `exact` than `other` is.
 pub spec fn names_or_beats(fit: Fit, exact: Fraction, other: Fraction) -> Bool {
   match fit {

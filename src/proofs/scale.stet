@@ -49,14 +49,6 @@ proof fn Scale.gap_in_mm(self, a: Ratio, b: Ratio) {
   ratio.equality_chains(@foot_mm(a).minus(@foot_mm(b)), last_a.minus(last_b), gap)
 }
 
-// The smaller and the larger size that a fit names, which are the same unless it's a tie.
-spec fn named_sizes(fit: Fit) -> (Fraction, Fraction) {
-  match fit {
-    :size(size) | :too_short(size) | :too_long(size) => (size, size)
-    :tie(smaller, larger) => (smaller, larger)
-  }
-}
-
 spec fn Scale.is_nearest(self, fit: Fit, foot: Length) -> Bool {
   (low, high) = named_sizes(fit)
   @sizes.offers(low)
