@@ -167,7 +167,14 @@ pub fn Fittings.choose(self, size: Fraction, girth: Length) -> Width {
   }
 }
 
+pub spec fn Fittings.has_girth(self, size: Fraction, label: Str, girth: Length) -> Bool {
+  any base, other in @labels { other == label and girth.mm.equals(@girth_mm(base, size)) }
+}
+
 pub fn Fittings.girth_of(self, size: Fraction, label: Str) -> Girth {
+  claim (result is :one(_)) == any _, other in @labels { other == label }
+  claim if result is :one(girth) { @has_girth(size, label, girth) }
+
   for base, other in @labels {
     if other == label { return :one(Length { mm: base.plus(@growth_to(size)) }) }
   }

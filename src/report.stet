@@ -65,6 +65,10 @@ pub fn conversion(
 ) -> Text {
   proved require source.sizes.offers(size)
   proved require foot.length.mm.equals(source.foot_mm(size.value()))
+  proved require if width is some(label) {
+    foot.girth is some(girth) and source.has_girth(size, label, girth)
+  }
+
   claim before sizes_for(scales, sized) { scales == targets and sized == foot }
 
   var origin = "{source.name} {mixed(size)}"

@@ -202,6 +202,12 @@ pub fn Scale.warning_for(self, size: Fraction, foot: Length) -> Warning? {
 
 // Rows of widths are the maker's exceptions, so a size that has one never goes by the fittings.
 pub fn Scale.width_for(self, size: Fraction, girth: Length?) -> Width {
+  claim if @fittings is some(graded) and not widths.has_row(@bands, size) {
+    if girth is some(given) { graded.is_right(result, size, given) } else { result is :no_girth }
+  } else {
+    result == widths.look_up(@bands, size, girth) and result is not :tie(_, _)
+  }
+
   if @fittings is some(graded) and not widths.covers_size(@bands, size) {
     return graded.choose(size, girth else return :no_girth)
   }
@@ -209,7 +215,18 @@ pub fn Scale.width_for(self, size: Fraction, girth: Length?) -> Width {
   widths.look_up(@bands, size, girth)
 }
 
+// Whether this is exactly the girth that a width has in a size.
+pub spec fn Scale.has_girth(self, size: Fraction, label: Str, girth: Length) -> Bool {
+  if widths.has_row(@bands, size) { return widths.is_only_girth(@bands, size, label, girth) }
+  @fittings is some(graded) and graded.has_girth(size, label, girth)
+}
+
 pub fn Scale.girth_of(self, size: Fraction, label: Str) -> Girth {
+  claim if result is :one(girth) { @has_girth(size, label, girth) }
+  claim every girth: Length {
+    if @has_girth(size, label, girth) { result is :one(_) }
+  }
+
   if @fittings is some(graded) and not widths.covers_size(@bands, size) {
     return graded.girth_of(size, label)
   }

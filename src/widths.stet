@@ -40,7 +40,7 @@ spec fn gives(bands: [Band], size: Fraction, girth: Length, label: Str) -> Bool 
   any band in bands { covers(band, size, girth) and band.label == label }
 }
 
-spec fn has_row(bands: [Band], size: Fraction) -> Bool {
+pub spec fn has_row(bands: [Band], size: Fraction) -> Bool {
   any band in bands { is_for_size(band, size) }
 }
 
@@ -59,6 +59,8 @@ spec fn has_narrower(bands: [Band], size: Fraction, girth: Length) -> Bool {
 }
 
 pub fn covers_size(bands: [Band], size: Fraction) -> Bool {
+  claim result == has_row(bands, size)
+
   bands.any(band => band.sizes.has(size))
 }
 
@@ -114,6 +116,8 @@ pub fn look_up(bands: [Band], size: Fraction, girth: Length?) -> Width {
       }
   }
 
+  claim result is not :tie(_, _)
+
   // Each reason is true. The last three are only given when no width covers the girth, as above.
   claim (result is :no_table) == bands.is_empty()
   claim (result is :size_not_in_table) == (not bands.is_empty() and not has_row(bands, size))
@@ -144,7 +148,27 @@ pub fn look_up(bands: [Band], size: Fraction, girth: Length?) -> Width {
 // What a size has for a label.
 pub type Girth = one(Length) | several | no_such_width(labels: List<Text>)
 
+pub spec fn has_label(bands: [Band], size: Fraction, label: Str) -> Bool {
+  any band in bands { is_for_size(band, size) and band.label == label }
+}
+
+// Whether the size has this label, and its rows give it this girth and no other.
+pub spec fn is_only_girth(bands: [Band], size: Fraction, label: Str, girth: Length) -> Bool {
+  has_label(bands, size, label) and every band in bands {
+    if is_for_size(band, size) and band.label == label {
+      band.girths_mm.low == girth.mm and band.girths_mm.high == girth.mm
+    }
+  }
+}
+
 pub fn girth_of(bands: [Band], size: Fraction, label: Str) -> Girth {
+  claim if result is :one(girth) { is_only_girth(bands, size, label, girth) }
+  claim every girth: Length {
+    if is_only_girth(bands, size, label, girth) { result == :one(girth) }
+  }
+
+  claim (result is :no_such_width(_)) == not has_label(bands, size, label)
+
   row = bands.filter(band => band.sizes.has(size))
   first = row.first_where(band => band.label == label)
     else return :no_such_width(Set.of(row.map(band => band.label)).keys())
