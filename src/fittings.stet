@@ -119,11 +119,19 @@ fn Fittings.bases(self) -> Sizes {
   Sizes { runs: @labels.keys().map(base => Run.only(base)) }
 }
 
+pub spec fn Fittings.are_above_0(self, size: Fraction) -> Bool {
+  every base, _ in @labels { @girth_mm(base, size).top > 0 }
+}
+
 // Returns the label of a fitting whose girth isn't above 0 in this size, if there is one.
 pub fn Fittings.vanished_in(self, size: Fraction) -> Text? {
+  claim (result is none) == @are_above_0(size)
+
   growth = @growth_to(size)
   for base, label in @labels {
-    if not base.plus(growth).is_positive() { return label }
+    girth = base.plus(growth)
+    proof ratio.same_sign(girth.value(), @girth_mm(base, size))
+    if not girth.is_positive() { return label }
   }
 
   none

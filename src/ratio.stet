@@ -57,6 +57,20 @@ pub proof fn same_sign(a: Ratio, b: Ratio) {
   claim (a.top > 0) == (b.top > 0)
 }
 
+pub proof fn shifted_order(a: Ratio, b: Ratio, shift: Ratio) {
+  claim shift.plus(a).at_most(shift.plus(b)) == a.at_most(b)
+  claim a.minus(shift).at_most(b.minus(shift)) == a.at_most(b)
+
+  shifted_gap(a, b, shift)
+  stretch_gap(shift.plus(a), shift.plus(b), a, b, whole(1))
+  stretch_gap(a.minus(shift), b.minus(shift), a, b, whole(1))
+}
+
+pub proof fn stays_positive(a: Ratio, larger: Ratio) {
+  require a.top > 0, a.at_most(larger)
+  claim larger.top > 0
+}
+
 pub proof fn order_chains(a: Ratio, b: Ratio, c: Ratio) {
   require a.at_most(b), b.at_most(c)
   claim a.at_most(c)

@@ -170,7 +170,15 @@ pub fn Run.only(size: Fraction) -> Run {
   Run { grid, last: size }
 }
 
-pub fn Run.first(self) -> Fraction { @grid.first }
+pub fn Run.first(self) -> Fraction {
+  claim @offers(result)
+  claim every size: Fraction {
+    if @offers(size) { at_most(result, size) }
+  }
+
+  proof @grid.index_of_point(@grid.first, 0)
+  @grid.first
+}
 
 pub fn Run.at_or_below(self, exact: Fraction) -> Fraction? {
   claim if result is some(found) { @offers(found) and at_most(found, exact) }

@@ -165,9 +165,19 @@ fn read_girths(entry: Entry, unit: Unit) -> Map<Fraction, Text> {
 
 // Girths grow with the size, so they're above 0 in every size if they are in the smallest.
 fn check_girths(row: Entry, graded: Fittings, offered: Sizes) {
+  claim succeeds == every size: Fraction {
+    if offered.offers(size) { graded.are_above_0(size) }
+  }
+
   smallest = offered.smallest()
   if graded.vanished_in(smallest) is some(label) {
     fail mistake(row, "the girth of {label} isn't above 0 in size {numbers.mixed(smallest)}")
+  }
+
+  prove every size: Fraction {
+    if offered.offers(size) { graded.are_above_0(size) }
+  } by {
+    graded.stay_above_0(smallest, size)
   }
 }
 

@@ -165,8 +165,19 @@ fn Sizes.at_or_above(self, exact: Fraction) -> Fraction? {
 }
 
 pub fn Sizes.smallest(self) -> Fraction {
+  claim @offers(result)
+  claim every size: Fraction {
+    if @offers(size) { at_most(result, size) }
+  }
+
   var smallest = @runs[0].first()
-  for run in @runs {
+  for at, run in @runs {
+    invariant @offers(smallest) and every done in @runs[..at] {
+      every size: Fraction {
+        if done.offers(size) { at_most(smallest, size) }
+      }
+    }
+
     if run.first().is_below(smallest) { smallest = run.first() }
   }
 

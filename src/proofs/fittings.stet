@@ -1,5 +1,18 @@
 part of fittings
 
+pub proof fn Fittings.stay_above_0(self, size: Fraction, larger: Fraction) {
+  require at_most(size, larger), @are_above_0(size)
+  claim @are_above_0(larger)
+
+  start = @base_size.value()
+  ratio.shifted_order(size.value(), larger.value(), start)
+  ratio.stretch_order(size.value().minus(start), larger.value().minus(start), @step.mm.value())
+  prove every base, _ in @labels { @girth_mm(base, larger).top > 0 } by {
+    ratio.shifted_order(@growth_mm(size), @growth_mm(larger), base.value())
+    ratio.stays_positive(@girth_mm(base, size), @girth_mm(base, larger))
+  }
+}
+
 // If the nearest fitting is more than 5 mm from the girth, they all are.
 proof fn Fittings.nearest_is_far(
   self,
