@@ -30,6 +30,11 @@ one does. Or name another file with `--scales FILE`.
 `convert SIZE FROM [TO]` finds the foot that the size is made for, and sizes that foot. Without `TO`
 it uses all the other scales, and it takes `--girth` too.
 
+`convert 8 UK EU --width F` takes the girth that F has in UK 8, and answers as if you had given that
+with `--girth`. Case counts in the label. If the size goes by `widths` rows, the label has to have
+just one girth in them, since a range doesn't say which foot you mean. `--width` can't be used with
+`--girth`, or with `foot`.
+
 A scale's smallest and largest size each reach outward by half the distance to their nearest
 neighbor on offer, and by 5 mm at most. A scale's only size reaches 5 mm each way. A foot that's
 just at the end of that reach gets the size, and one that's past it is too short or too long. These
@@ -65,6 +70,28 @@ A label may be `E`, `4E`, `7`, `F 1/2` or `extra wide`. It can't have `=` in it,
 two other words, since that's how a row looks when it has lost some of its punctuation. So write
 `Width 6½`, and not `Width 6 1/2`.
 
+### Graded fittings
+
+If a maker gives one girth for each fitting at one size, and how much it grows per size, write these
+two lines. A scale has both or neither, each once.
+
+    fittings 8 = E: 9; F: 9 1/4; G: 9 1/2    # one size, and each fitting's one girth in it
+    girth step = 1/4                         # how much every girth grows for each whole size
+
+So F is 9 3/8 in size 8 1/2. The size needn't be on offer, and the fittings may be in any order.
+Labels and lengths are written as in a `widths` row, but with no ranges. No two fittings may have the
+same label or girth. The girth step has to be above 0, and so does each girth, both as it's written
+and in every size on offer.
+
+You get the fitting that's nearest to your girth in the size shown, or both of two that are equally
+near, as in `E or F (tie)`. A girth that's between two fittings, and more than 5 mm from both, falls
+in a gap. The narrowest and the widest reach outward by half the distance to their neighbor, and by
+5 mm at most, and an only fitting reaches 5 mm each way. A girth just at the end of that reach gets
+the fitting.
+
+`widths` rows are the maker's exceptions. A size that any row covers goes by its rows alone, even
+where they name no width, and every other size goes by the fittings.
+
 ## What's proved, and what's tested
 
 Proved, for fractions of any size, whenever the program gives an answer:
@@ -85,28 +112,40 @@ Proved, for fractions of any size, whenever the program gives an answer:
   however those sizes are split into ranges, ordered or repeated.
 - A size has a warning just when it's more than 5 mm from the foot, and the warning has the exact
   distance and the right direction.
-- Once its scales are found, `convert` takes every size on offer that has room for a foot, and no
-  other. The foot that it passes to the report is the very one that the size is made for. If the
-  other scale has a size for that same foot, it's the one that's chosen.
-- A width is only named if the table gives that label, and no other, for the size and the girth.
-  Where the table gives just one label, it's named.
+- Once its scales are found, `convert` without `--width` takes every size on offer that has room for
+  a foot, and no other. The foot that it passes to the report is the very one that the size is made
+  for. If the other scale has a size for that same foot, it's the one that's chosen.
+- With `--width`, the girth that's passed to the report is exactly the one that the label has in that
+  size: its only girth in the size's rows or, if there's no row, its fitting's.
+- A size goes by the fittings just when its scale has them and no row covers it.
+- By rows, a width is only named if they give that label, and no other, for the size and the girth.
+  Where they give just one label, it's named. They never give a tie.
+- A fitting that's chosen is within 5 mm of the girth in that size, and every other is further. A tie
+  is two fittings, narrower first, that are within 5 mm, equally near, and nearer than all the rest.
+  A girth is refused just when it's in a gap, or out of the reach of the narrowest or the widest.
 - The reason for a missing width is the true one: no table, no row for the size, no girth, a girth
   that's below, above or between the size's widths, or several labels, which are all found.
+- The check on a scale's fittings passes just when every girth is above 0 in every size on offer.
 - A file that's accepted gives as many headings and keys as it has lines that aren't blank or
-  comments. Each key is a row of widths, or is one of the five and is given once. Each heading gives
-  a scale, with a width or a range of sizes for each part between semicolons.
+  comments. Each key is a row of widths, or is a known one that's given once. `fittings` and
+  `girth step` come together. Each heading gives a scale, with a width, a fitting or a range of sizes
+  for each part between semicolons.
 
 The proofs start from numbers that have been read, and stop at the size, the warning or the width
 that's chosen. They rely on the proofs of Stet's own libraries. These jobs are only tested:
 
 - Reading numbers and units, telling a comment from the rest of a line, the values that are read
-  from the file, and the line that's blamed for a mistake. Some 11,000 slips in a sample file, and
+  from the file, and the line that's blamed for a mistake. Over 11,000 slips in a sample file, and
   generated damage, are compared with a second reader in `src/model_reader.tests`.
+- Refusing two fittings with one label, matching the label of `--width` however it's typed, and
+  listing a size's labels when it's refused.
 - Noticing that a row of widths has lost some of its punctuation. A slip that leaves a valid row
   can't be noticed: `E230 F: 240` is one label and its girth.
 - Finding the scales that a command names, and passing the foot, its sizes, their warnings and their
-  widths into the table. Both commands are compared with a model, on generated scales.
+  widths into the table. Both commands are compared with a model, on generated scales, and
+  `--width` is compared with `--girth`.
 - All that's printed, and the exit codes.
 
 Checked as the program runs: that a step or any other divisor is above 0, that a range goes from low
-to high, and that a scale has a size. The reader refuses a file that would break one of these.
+to high, that a scale has a size, and that a `fittings` line has a fitting. The reader refuses a file
+that would break one of these.
