@@ -61,9 +61,7 @@ pub proof fn shifted_order(a: Ratio, b: Ratio, shift: Ratio) {
   claim shift.plus(a).at_most(shift.plus(b)) == a.at_most(b)
   claim a.minus(shift).at_most(b.minus(shift)) == a.at_most(b)
 
-  shifted_gap(a, b, shift)
   stretch_gap(shift.plus(a), shift.plus(b), a, b, whole(1))
-  stretch_gap(a.minus(shift), b.minus(shift), a, b, whole(1))
 }
 
 pub proof fn stays_positive(a: Ratio, larger: Ratio) {
