@@ -2,15 +2,19 @@
 
 ## Open questions about the spec
 
-None.
+- Should rules 4 and 9 cover the shorter foot of a pair? The ticket for pairs lets the longer foot
+  decide the size, but doesn't mention warnings, or a shorter foot that's off the scale. So both rules
+  are kept for each foot: a size that's more than 5 mm from the shorter foot says so, and a pair gets
+  no size on a scale that its shorter foot is more than 5 mm below, even if the longer would get one.
 
 ## Rules that must always hold
 
 1. Nothing is ever rounded: a third of an inch, taken three times, is exactly an inch.
-2. I'm only given a size that the scale offers, and no size on offer is nearer to my foot.
+2. I'm only given a size that the scale offers, and no size on offer is nearer to my foot. For a
+   pair, that's the longer foot.
 3. If my foot is exactly midway between two sizes, I'm shown both. Otherwise I'm never told that
-   sizes tie.
-4. A foot that's more than 5 mm outside a scale is never given a size on it.
+   sizes tie. For a pair, that's the longer foot.
+4. A foot that's more than 5 mm outside a scale is never given a size on it, alone or in a pair.
 5. I'm only told a width that the table gives for my size and girth: by the size's rows if it has
    any, and by the fittings if it has none. Otherwise I still get my size, and the reason why there's
    no width.
@@ -18,11 +22,13 @@ None.
 7. A line of my scales file that can't be understood is pointed out, and never skipped or guessed at.
 8. Two ways of writing the same sizes always give the same answers.
 9. If I'm shown a size that's more than 5 mm from my foot, I'm told exactly how far and which way,
-   and otherwise I get no such warning.
+   and otherwise I get no such warning. That goes for each foot of a pair.
 10. A fitting that I'm given is within 5 mm of my girth at the size shown, and no other fitting is
     nearer.
 11. If two such fittings are equally near, I'm shown both. Otherwise I'm never told that widths tie.
 12. A converted width is for exactly the girth of the width that I gave.
+13. A size that I'm given for a pair is one that its longer foot would get alone.
+14. Swapping the two lengths never changes which sizes and widths I'm given.
 
 ## Other rules
 
@@ -30,6 +36,8 @@ None.
 - A foot in a wide gap between sizes gets the nearest, or both of a tie, each with its width, however
   far that is. Rule 9's warning goes in the Size cell. The size that's named in "too short" or "too
   long" only says where the scale ends, and has no warning.
+- A shorter foot that's below a scale by 5 mm or less doesn't cost the pair its size, even where it
+  would be too short alone. If both feet are off a scale, the row speaks only of the longer.
 - A row of widths for a size that isn't on offer is accepted and never used, since a chart may cover
   more sizes than a workshop makes.
 - If a size's rows have two labels for one girth, as when two ranges share an end, no width is
