@@ -5,6 +5,7 @@ import unicode
 import ./fraction { Fraction }
 import ./length { Length }
 import ./numbers
+import ./pair { Pair }
 import ./ratio
 import ./report { Foot }
 import ./scale { Scale }
@@ -20,7 +21,9 @@ data Options {
 }
 
 type Command =
-  | foot(length: Text)  // print the size on each scale for a length such as 26.5cm or "10 1/3 in"
+  // print the size on each scale for a length such as 26.5cm or "10 1/3 in".
+  // For a pair, give the left foot's length and then the right's: it's sized for the longer
+  | foot(length: Text, right: Text?)
   | convert(size: Text, from: Text, to: Text?)  // convert a size to one scale, or to all the others
 
 Options is cli.Cli {
@@ -58,6 +61,14 @@ fn read_measurement(what: Str, text: Str) -> Length {
 
   if not length.mm.is_positive() { fail Failure.bad_argument("the {what} has to be above 0") }
   length
+}
+
+// If both lengths are wrong, it's the left that's reported.
+fn read_pair(left: Str, right: Str) -> Pair {
+  Pair {
+    left: read_measurement("left foot's length", left),
+    right: read_measurement("right foot's length", right),
+  }
 }
 
 fn find_scale(scales: [Scale], name: Str) -> Scale {
@@ -147,7 +158,7 @@ fn targets_for(scales: [Scale], source: Scale, name: Str?) -> List<Scale> {
 // Returns the label in the form that the file's labels are kept in.
 fn read_width(options: Options) -> Text? {
   written = try options.width
-  if options.command is :foot(_) { fail Failure.bad_argument("--width is only for convert") }
+  if options.command is :foot(_, _) { fail Failure.bad_argument("--width is only for convert") }
   if options.girth is not none {
     fail Failure.bad_argument("give --width or --girth, but not both")
   }
@@ -160,8 +171,9 @@ fn run(options: Options) {
   girth: Length? = if options.girth is some(text) { read_measurement("girth", text) } else { none }
   scales = load_scales(if options.scales is some(file) { file.path() } else { "scales.txt" })
   output = match options.command {
-    :foot(length) =>
+    :foot(length, none) =>
       report.sizes_for(scales, Foot { length: read_measurement("length", length), girth })
+    :foot(left, some(right)) => report.sizes_for_pair(scales, read_pair(left, right), girth)
     :convert(size, from, to) => {
       source = find_scale(scales, from)
       convert(source, size, targets_for(scales, source, to), girth, width)

@@ -4,6 +4,7 @@ import unicode
 import ./fraction { Fraction }
 import ./length { Length }
 import ./numbers { mixed }
+import ./pair { Pair }
 import ./scale { Scale }
 
 pub data Foot { length: Length, girth: Length? }
@@ -22,9 +23,9 @@ fn width_text(scale: Scale, size: Fraction, girth: Length?) -> Text {
   }
 }
 
-fn size_text(scale: Scale, size: Fraction, foot: Length, is_tie: Bool) -> Text {
+fn size_text(scale: Scale, size: Fraction, feet: Pair, is_tie: Bool) -> Text {
   var notes: List<Text> = if is_tie { ["tie"] } else { [] }
-  match scale.warning_for(size, foot) {
+  match scale.warning_for(size, feet.longer()) {
     some(:too_small(amount)) => notes.push("{amount.text_in(:millimeter)} too small")
     some(:too_big(amount)) => notes.push("{amount.text_in(:millimeter)} too big")
     none => {}
@@ -33,23 +34,29 @@ fn size_text(scale: Scale, size: Fraction, foot: Length, is_tie: Bool) -> Text {
   if notes.is_empty() { mixed(size) } else { "{mixed(size)} ({notes.join(", ")})" }
 }
 
-fn size_and_width(scale: Scale, size: Fraction, foot: Foot, is_tie: Bool = false) -> (Text, Text) {
-  (size_text(scale, size, foot.length, is_tie), width_text(scale, size, foot.girth))
+fn size_and_width(
+  scale: Scale,
+  size: Fraction,
+  feet: Pair,
+  girth: Length?,
+  is_tie: Bool = false,
+) -> (Text, Text) {
+  (size_text(scale, size, feet, is_tie), width_text(scale, size, girth))
 }
 
 // A tie takes two rows, since each of its sizes has a width of its own.
-fn rows_for(scale: Scale, foot: Foot) -> List<List<Text>> {
-  cells: List<(Text, Text)> = match scale.fit(foot.length) {
-    :size(size) => [size_and_width(scale, size, foot)]
+fn rows_for(scale: Scale, feet: Pair, girth: Length?) -> List<List<Text>> {
+  cells: List<(Text, Text)> = match scale.fit(feet.longer()) {
+    :size(size) => [size_and_width(scale, size, feet, girth)]
     :tie(smaller, larger) => [
-      size_and_width(scale, smaller, foot, is_tie: true),
-      size_and_width(scale, larger, foot, is_tie: true),
+      size_and_width(scale, smaller, feet, girth, is_tie: true),
+      size_and_width(scale, larger, feet, girth, is_tie: true),
     ]
     :too_short(smallest) => [("too short: sizes start at {mixed(smallest)}", "none: no size fits")]
     :too_long(largest) => [("too long: sizes end at {mixed(largest)}", "none: no size fits")]
   }
 
-  exact = mixed(scale.exact_size(foot.length))
+  exact = mixed(scale.exact_size(feet.longer()))
   cells.map(((size, width)) => [scale.name, size, exact, width])
 }
 
@@ -76,12 +83,34 @@ pub fn conversion(
   "From: {printf.replace_control_chars(origin)}\n{sizes_for(targets, foot)}"
 }
 
-// Describes the foot, and gives its size on each scale.
+// Describes the foot, and gives its size on each scale, which is that of two feet of its length.
 pub fn sizes_for(scales: [Scale], foot: Foot) -> Text {
-  var heading = "Foot length: {length_text(foot.length)}\n"
-  if foot.girth is some(girth) { heading.add("Girth: {length_text(girth)}\n") }
+  feet = Pair { left: foot.length, right: foot.length }
+  with_sizes("Foot length: {length_text(foot.length)}\n", scales, feet, foot.girth)
+}
+
+// Describes both feet, and gives the pair's size on each scale.
+pub fn sizes_for_pair(scales: [Scale], feet: Pair, girth: Length?) -> Text {
+  sized_for = match feet.shorter() {
+    some((:left, _)) => "the right foot"
+    some((:right, _)) => "the left foot"
+    none => "both feet"
+  }
+
+  heading = """
+    Left foot: {length_text(feet.left)}
+    Right foot: {length_text(feet.right)}
+    Sized for: {sized_for}
+
+    """
+  with_sizes(heading, scales, feet, girth)
+}
+
+// Adds the girth and the table to the lines that describe the feet.
+fn with_sizes(take heading: Text, scales: [Scale], feet: Pair, girth: Length?) -> Text {
+  if girth is some(given) { heading.add("Girth: {length_text(given)}\n") }
 
   var rows: List<List<Text>> = [["Scale", "Size", "Exact size", "Width"]]
-  for scale in scales { rows.append(rows_for(scale, foot)) }
+  for scale in scales { rows.append(rows_for(scale, feet, girth)) }
   "{heading}\n{unicode.format_table(rows, [])}"
 }

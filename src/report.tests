@@ -17,7 +17,7 @@ fn mm(amount: Int) -> Length { Length { mm: Fraction(amount) } }
 // Returns the rows below the header, with a bar between cells.
 fn rows(length: Length, girth: Length? = none) -> List<Text> {
   scale = scale_file.parse(chart)[0]
-  rows_for(scale, Foot { length, girth }).map(cells => cells.join("|"))
+  rows_for(scale, Pair { left: length, right: length }, girth).map(cells => cells.join("|"))
 }
 
 expect rows(mm(251), mm(235)) == ["A|25|25 1/10|F"]
