@@ -5,7 +5,7 @@ import ./fraction { Fraction }
 import ./length { Length }
 import ./numbers { mixed }
 import ./pair { Pair }
-import ./scale { Scale }
+import ./scale { Scale, Warning }
 
 pub data Foot { length: Length, girth: Length? }
 
@@ -23,12 +23,19 @@ fn width_text(scale: Scale, size: Fraction, girth: Length?) -> Text {
   }
 }
 
+fn warning_text(warning: Warning) -> Text {
+  match warning {
+    :too_small(amount) => "{amount.text_in(:millimeter)} too small"
+    :too_big(amount) => "{amount.text_in(:millimeter)} too big"
+  }
+}
+
+// A warning that names no foot is for the one that the pair is sized for.
 fn size_text(scale: Scale, size: Fraction, feet: Pair, is_tie: Bool) -> Text {
   var notes: List<Text> = if is_tie { ["tie"] } else { [] }
-  match scale.warning_for(size, feet.longer()) {
-    some(:too_small(amount)) => notes.push("{amount.text_in(:millimeter)} too small")
-    some(:too_big(amount)) => notes.push("{amount.text_in(:millimeter)} too big")
-    none => {}
+  if scale.warning_for(size, feet.longer()) is some(warning) { notes.push(warning_text(warning)) }
+  if feet.shorter() is some((side, length)) and scale.warning_for(size, length) is some(warning) {
+    notes.push("{warning_text(warning)} for the {side.name} foot")
   }
 
   if notes.is_empty() { mixed(size) } else { "{mixed(size)} ({notes.join(", ")})" }

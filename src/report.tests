@@ -77,3 +77,30 @@ test "the whole report" {
     """
   expect sizes_for(scale_file.parse(chart), Foot { length: mm(254), girth: mm(235) }) == expected
 }
+
+// Returns the Size cells that a pair gets if the chart has these sizes.
+fn pair_sizes(sizes: Str, left: Str, right: Str) -> List<Text> {
+  scale = scale_file.parse(chart.replace("20 to 30 by 1/2", sizes))[0]
+  feet = Pair {
+    left: Length.parse(left) else panic("the left is a length"),
+    right: Length.parse(right) else panic("the right is a length"),
+  }
+
+  rows_for(scale, feet, none).map(cells => cells[1])
+}
+
+test "a size that's more than 5 mm from the shorter foot says so, and names the foot" {
+  expect pair_sizes("20 to 30", "245mm", "251mm") == ["25"]
+  expect pair_sizes("20 to 30", "244.9mm", "251mm") == ["25 (5.1 mm too big for the left foot)"]
+  expect pair_sizes("20 to 30", "255mm", "254mm")
+    == ["25 (tie)", "26 (tie, 6 mm too big for the right foot)"]
+}
+
+test "the longer foot has the warning that it would have alone, and equal feet share one" {
+  expect pair_sizes("25; 28", "255mm", "257mm") == ["25 (7 mm too small)"]
+  expect pair_sizes("25; 28", "25.7cm", "257mm") == ["25 (7 mm too small)"]
+  expect pair_sizes("25; 28", "256mm", "257mm")
+    == ["25 (7 mm too small, 6 mm too small for the left foot)"]
+  expect pair_sizes("24; 25; 28", "257mm", "242mm")
+    == ["25 (7 mm too small, 8 mm too big for the right foot)"]
+}
