@@ -53,14 +53,21 @@ fn size_and_width(
 
 // A tie takes two rows, since each of its sizes has a width of its own.
 fn rows_for(scale: Scale, feet: Pair, girth: Length?) -> List<List<Text>> {
-  cells: List<(Text, Text)> = match scale.fit(feet.longer()) {
-    :size(size) => [size_and_width(scale, size, feet, girth)]
-    :tie(smaller, larger) => [
+  cells: List<(Text, Text)> = match feet.fit(scale) {
+    :as_longer(:size(size)) => [size_and_width(scale, size, feet, girth)]
+    :as_longer(:tie(smaller, larger)) => [
       size_and_width(scale, smaller, feet, girth, is_tie: true),
       size_and_width(scale, larger, feet, girth, is_tie: true),
     ]
-    :too_short(smallest) => [("too short: sizes start at {mixed(smallest)}", "none: no size fits")]
-    :too_long(largest) => [("too long: sizes end at {mixed(largest)}", "none: no size fits")]
+    :as_longer(:too_short(smallest)) => [
+      ("too short: sizes start at {mixed(smallest)}", "none: no size fits"),
+    ]
+    :as_longer(:too_long(largest)) => [
+      ("too long: sizes end at {mixed(largest)}", "none: no size fits"),
+    ]
+    :shorter_is_off(side, smallest) => [
+      ("too short: sizes start at {mixed(smallest)} (the {side.name} foot)", "none: no size fits"),
+    ]
   }
 
   exact = mixed(scale.exact_size(feet.longer()))

@@ -104,3 +104,16 @@ test "the longer foot has the warning that it would have alone, and equal feet s
   expect pair_sizes("24; 25; 28", "257mm", "242mm")
     == ["25 (7 mm too small, 8 mm too big for the right foot)"]
 }
+
+test "a shorter foot costs the pair its size only if it's more than 5 mm below the scale" {
+  sizes = "20 to 30 by 1/2"
+  expect pair_sizes(sizes, "195mm", "195mm") == ["too short: sizes start at 20"]
+  expect pair_sizes(sizes, "195mm", "200mm") == ["20"]
+  expect pair_sizes(sizes, "194.9mm", "200mm") == ["too short: sizes start at 20 (the left foot)"]
+  expect pair_sizes(sizes, "202.5mm", "194mm") == ["too short: sizes start at 20 (the right foot)"]
+}
+
+test "if both feet are off a scale, the row speaks of the longer" {
+  expect pair_sizes("20 to 30", "100mm", "110mm") == ["too short: sizes start at 20"]
+  expect pair_sizes("20 to 30", "100mm", "400mm") == ["too long: sizes end at 30"]
+}
