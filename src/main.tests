@@ -704,8 +704,9 @@ fn size_text(halves: Int) -> Text {
   if halves % 2 == 0 { "{halves / 2}" } else { "{halves / 2} 1/2" }
 }
 
-// Returns the scale, the size and the width of each row that this foot should get.
-fn ModelScale.rows(self, name: Str, foot: Int) -> List<Text> {
+// Returns the scale, the size and the width of each row that this foot should get, alone or in a
+// pair with a `shorter` one, which has a side and a length.
+fn ModelScale.rows(self, name: Str, foot: Int, shorter: (Text, Int)? = none) -> List<Text> {
   offered = @offered()
   (smallest, largest) = (offered[0], offered[offered.size - 1])
   if foot < @foot_ticks(smallest) - @reach_ticks() {
@@ -716,23 +717,35 @@ fn ModelScale.rows(self, name: Str, foot: Int) -> List<Text> {
     return ["{name}|too long: sizes end at {size_text(largest)}|none: no size fits"]
   }
 
+  if shorter is some((side, ticks)) and ticks < @foot_ticks(smallest) - five_mm {
+    reason = "too short: sizes start at {size_text(smallest)} (the {side} foot)"
+    return ["{name}|{reason}|none: no size fits"]
+  }
+
   least = offered.map(halves => (@foot_ticks(halves) - foot).abs()).min()
   nearest = offered.filter(halves => (@foot_ticks(halves) - foot).abs() == least)
   nearest.map(halves => {
-    "{name}|{size_text(halves)}{mark(nearest.size > 1, @foot_ticks(halves) - foot)}|{name}{halves}"
+    notes = mark(nearest.size > 1, @foot_ticks(halves), foot, shorter)
+    "{name}|{size_text(halves)}{notes}|{name}{halves}"
   })
 }
 
-// What follows a size that's made for a foot `excess` ticks longer than the one that gets it.
-fn mark(is_tie: Bool, excess: Int) -> Text {
-  amount = length_of(excess.abs()).text_in(:millimeter)
+// The warning for a size that's made for a foot `excess` ticks longer than the one that gets it.
+fn warning(excess: Int) -> Text? {
+  if excess.abs() <= five_mm { return none }
   way = if excess > 0 { "big" } else { "small" }
-  match (is_tie, excess.abs() > five_mm) {
-    (false, false) => ""
-    (true, false) => " (tie)"
-    (false, true) => " ({amount} too {way})"
-    (true, true) => " (tie, {amount} too {way})"
+  "{length_of(excess.abs()).text_in(:millimeter)} too {way}"
+}
+
+// What follows a size that's made for a foot of `made_for` ticks.
+fn mark(is_tie: Bool, made_for: Int, foot: Int, shorter: (Text, Int)?) -> Text {
+  var notes: List<Text> = if is_tie { ["tie"] } else { [] }
+  if warning(made_for - foot) is some(note) { notes.push(note) }
+  if shorter is some((side, ticks)) and warning(made_for - ticks) is some(note) {
+    notes.push("{note} for the {side} foot")
   }
+
+  if notes.is_empty() { "" } else { " ({notes.join(", ")})" }
 }
 
 // Runs a command, and returns the same columns of what it prints, having checked the foot.
@@ -741,7 +754,11 @@ fn printed_rows(command: Str, foot: Int) -> List<Text> {
   expect ended.exit_code == 0 and ended.stderr == ""
   (heading, some(rest)) = ended.stdout.cut_text("\n\n") else panic("a blank line ends the heading")
   expect heading.contains("Foot length: {length_of(foot).text_in(:millimeter)} (")
-  rest.lines()[1..].map(line => {
+  without_exact_sizes(rest)
+}
+
+fn without_exact_sizes(printed_table: Str) -> List<Text> {
+  printed_table.lines()[1..].map(line => {
     cells = line.split_text("  ").filter(cell => not cell.is_empty()).map(cell => cell.trim())
     "{cells[0]}|{cells[1]}|{cells[3]}"
   })
@@ -772,6 +789,33 @@ test "a foot near a midpoint, or 5 mm from a size, matches the model" (
     for foot in edge - 1..=edge + 1 {
       expect printed_rows("foot {foot}/{ticks_per_mm}mm", foot)
         == a.rows("A", foot) + b.rows("B", foot)
+    }
+  })
+}
+
+// Sizes a pair, and returns the rows as `printed_rows` does, having checked whom they're for.
+fn printed_pair_rows(left: Int, right: Int, longer_side: Str) -> List<Text> {
+  ended = run_command("foot {left}/{ticks_per_mm}mm {right}/{10 * ticks_per_mm}cm -g 240mm -s mine")
+  expect ended.exit_code == 0 and ended.stderr == ""
+  (heading, some(rest)) = ended.stdout.cut_text("\n\n") else panic("a blank line ends the heading")
+  expect heading.lines()[2] == "Sized for: the {longer_side} foot"
+  without_exact_sizes(rest)
+}
+
+test "a pair matches the model, either way round" (a: ModelScale, b: ModelScale, pick: Small)
+    with scenarios {
+  made_for = a.foot_ticks(a.offered()[pick % a.offered().size])
+  longer = made_for + a.half_gap_ticks() + each(0, 1)
+
+  // The shorter foot is just under the longer, or 5 mm under a size, or 5 mm under the scale.
+  edge = each(longer - 1, made_for - five_mm, a.foot_ticks(a.offered()[0]) - five_mm)
+  with_tool(() => {
+    write_file("mine", a.text("A") + b.text("B"))
+    for shorter in edge - 1..=edge {
+      expect printed_pair_rows(shorter, longer, "right")
+        == a.rows("A", longer, ("left", shorter)) + b.rows("B", longer, ("left", shorter))
+      expect printed_pair_rows(longer, shorter, "left")
+        == a.rows("A", longer, ("right", shorter)) + b.rows("B", longer, ("right", shorter))
     }
   })
 }

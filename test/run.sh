@@ -42,6 +42,15 @@ places=$(printf '%02000d' 1)
 "$PROGRAM" foot "255.${places}mm" --scales gap.txt > out
 grep -qF "250 (5.$places mm too small)" out
 
+# A 2,000th decimal place tells which foot is longer, and the shorter foot's tie doesn't count.
+"$PROGRAM" foot 10.25in "10.25${places}in" --scales one.txt > out
+expect_line 'Sized for: the right foot'
+grep -q '^S1  *8  ' out
+
+"$PROGRAM" foot '10 5/12 in' 260mm --girth 240mm > out
+expect_line 'S2000 8 (tie) 8 1/4 F'
+[ "$(grep -cF '8 1/2 (tie, 6.7 mm too big for the right foot)' out)" = 2000 ]
+
 # 50,000 fittings, from the widest down, on a scale with a trillion sizes.
 awk 'BEGIN {
   print "[Many]\nunit = mm\nstart = size 0 at 0\nstep = 1\ntoe room = 0"
