@@ -83,6 +83,17 @@ pub proof fn outside_radius(center: Ratio, radius: Ratio, low: Ratio, high: Rati
   same_order(a, high, a, center.plus(radius))
 }
 
+pub proof fn further_above(center: Ratio, radius: Int, a: Ratio, larger: Ratio) {
+  require a.at_most(larger), not a.at_most(center), not a.distance(center).at_most(whole(radius))
+  claim not larger.at_most(center) and not larger.distance(center).at_most(whole(radius))
+
+  shifted_order(a, larger, center)
+  if larger.at_most(center) { order_chains(a, larger, center) }
+  if larger.minus(center).at_most(whole(radius)) {
+    order_chains(a.minus(center), larger.minus(center), whole(radius))
+  }
+}
+
 // Each of these swaps the operands `a` and `b` for `c` and `d`, which have the same values.
 
 pub proof fn same_order(a: Ratio, b: Ratio, c: Ratio, d: Ratio) {

@@ -76,7 +76,7 @@ spec fn Scale.is_above_every_size(self, foot: Length) -> Bool {
   }
 }
 
-spec fn Scale.is_well_outside(self, foot: Length) -> Bool {
+pub spec fn Scale.is_well_outside(self, foot: Length) -> Bool {
   (@is_below_every_size(foot) or @is_above_every_size(foot)) and every size: Fraction {
     if @sizes.offers(size) { not @is_within_5_mm(size, foot) }
   }

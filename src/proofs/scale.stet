@@ -70,6 +70,38 @@ proof fn Scale.nearest_is_unique(self, a: Fit, b: Fit, foot: Length) {
   prove named_sizes(a).0 == named_sizes(b).0
 }
 
+// A foot that's too short, and more than 5 mm from the nearest size, is that far from them all.
+pub proof fn Scale.far_below_smallest(self, smallest: Fraction, foot: Length) {
+  require @is_below_every_size(foot), @is_nearest(:too_short(smallest), foot)
+  require not @is_within_5_mm(smallest, foot)
+  claim @is_well_outside(foot)
+
+  prove every size: Fraction {
+    if @sizes.offers(size) { not @is_within_5_mm(size, foot) }
+  } by {
+    if @fits_better(smallest, size, foot) and @is_within_5_mm(size, foot) {
+      ratio.order_chains(@misfit(smallest, foot), @misfit(size, foot), ratio.whole(5))
+    }
+  }
+}
+
+// If a foot is more than 5 mm above a scale, so is any longer one.
+pub proof fn Scale.longer_is_further_above(self, foot: Length, longer: Length) {
+  claim if at_most(foot.mm, longer.mm) and @is_above_every_size(foot) and @is_well_outside(foot) {
+    @is_well_outside(longer)
+  }
+
+  prove every size: Fraction {
+    if at_most(foot.mm, longer.mm)
+        and not foot.mm.value().at_most(@foot_mm(size.value()))
+        and not @is_within_5_mm(size, foot) {
+      not longer.mm.value().at_most(@foot_mm(size.value())) and not @is_within_5_mm(size, longer)
+    }
+  } by {
+    ratio.further_above(@foot_mm(size.value()), 5, foot.mm.value(), longer.mm.value())
+  }
+}
+
 // In the rest, `exact` is the size that's made for `foot`. Each turns a fact about sizes into one
 // about millimeters.
 
