@@ -48,6 +48,24 @@ A number can be written as `8.5`, `17/2`, `"8 1/2"` or `8½`, and a measurement 
 or `in`. The exit code is 1 for a problem with the file, 2 for a wrong argument, and 3 if the output
 couldn't be written.
 
+## Sizing a pair
+
+Give `foot` two lengths, the left and then the right, each with its own unit. There's one `--girth`,
+for the pair.
+
+    $ out/lasts foot 263mm 26.5cm
+    Left foot: 263 mm (10 45/127 in)
+    Right foot: 265 mm (10 55/127 in)
+    Sized for: the right foot
+
+If they're exactly as long, the last line says `both feet`. The table that follows is the one that
+the longer foot gets alone, except that the shorter can show in two ways:
+
+- If a size is more than 5 mm from it, the cell says so, as in `42 (6 mm too big for the left foot)`.
+  A warning that names no foot comes first, and is for the one that the pair is sized for.
+- If it's more than 5 mm below a scale's smallest size, the pair gets no size there, as in
+  `too short: sizes start at 36 (the left foot)`.
+
 ## The file of scales
 
 The `scales.txt` here has the usual formulas, and one made-up width table. Check them against your
@@ -112,7 +130,9 @@ Proved, for fractions of any size, whenever the program gives an answer:
   however those sizes are split into ranges, ordered or repeated.
 - A size has a warning just when it's more than 5 mm from the foot, and the warning has the exact
   distance and the right direction.
-- Once its scales are found, `convert` without `--width` takes every size on offer that has room for
+- A pair gets just what its longer foot gets alone, except that it gets no size on a scale that
+  either foot is more than 5 mm outside. Swapping the feet doesn't change the sizes that are chosen.
+ `convert` without `--width` takes every size on offer that has room for
   a foot, and no other. The foot that it passes to the report is the very one that the size is made
   for. If the other scale has a size for that same foot, it's the one that's chosen.
 - With `--width`, the girth that's passed to the report is exactly the one that the label has in that
@@ -143,7 +163,8 @@ that's chosen. They rely on the proofs of Stet's own libraries. These jobs are o
   can't be noticed: `E230 F: 240` is one label and its girth.
 - Finding the scales that a command names, and passing the foot, its sizes, their warnings and their
   widths into the table. Both commands are compared with a model, on generated scales, and
-  `--width` is compared with `--girth`.
+  `--width` is compared with `--girth`. A pair is compared both ways round, with its widths and the
+  warnings for each foot.
 - All that's printed, and the exit codes.
 
 Checked as the program runs: that a step or any other divisor is above 0, that a range goes from low
