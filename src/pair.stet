@@ -49,6 +49,7 @@ pub fn Pair.fit(self, scale: Scale) -> PairFit {
     result is not :as_longer(:size(_) | :tie(_, _))
   }
 
+  // Whichever foot is shorter, it can only be well above the scale if the longer is too.
   proof scale.longer_is_further_above(@left, @right)
   proof scale.longer_is_further_above(@right, @left)
   fit = scale.fit(@longer())

@@ -60,8 +60,6 @@ pub proof fn same_sign(a: Ratio, b: Ratio) {
 pub proof fn shifted_order(a: Ratio, b: Ratio, shift: Ratio) {
   claim shift.plus(a).at_most(shift.plus(b)) == a.at_most(b)
   claim a.minus(shift).at_most(b.minus(shift)) == a.at_most(b)
-
-  stretch_gap(shift.plus(a), shift.plus(b), a, b, whole(1))
 }
 
 pub proof fn stays_positive(a: Ratio, larger: Ratio) {
@@ -89,9 +87,6 @@ pub proof fn further_above(center: Ratio, radius: Int, a: Ratio, larger: Ratio) 
 
   shifted_order(a, larger, center)
   if larger.at_most(center) { order_chains(a, larger, center) }
-  if larger.minus(center).at_most(whole(radius)) {
-    order_chains(a.minus(center), larger.minus(center), whole(radius))
-  }
 }
 
 // Each of these swaps the operands `a` and `b` for `c` and `d`, which have the same values.
