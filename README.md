@@ -112,59 +112,74 @@ where they name no width, and every other size goes by the fittings.
 
 ## What's proved, and what's tested
 
-Proved, for fractions of any size, whenever the program gives an answer:
+These are proved, for fractions of any size, whenever the program gives an answer. The proofs start
+from numbers that have been read, and stop at the size, the warning or the width that's chosen.
 
-- Sums, differences, products, quotients and comparisons are exact. Every fraction is in lowest
-  terms, so two that have the same value are the same.
+Arithmetic:
+
+- Sums, differences, products, quotients and comparisons are exact, and every fraction is in lowest
+  terms.
 - An amount in mm, cm or inches becomes millimeters exactly, and comes back unchanged.
+
+Sizes:
+
 - A range in `sizes` is accepted just when counting up by its interval lands on its last size, and
   it offers just the sizes that are counted on the way.
-- A size's foot follows from the scale's start, step and toe room, and a foot's exact size is the
-  one that's made for that very foot.
-- The size that's chosen for a foot is on offer, and every other size on offer is made for a foot
-  that's further from it, in millimeters. A tie is two different sizes that are equally near, and
-  nearer than all the rest.
+- The foot that a size is made for follows from the scale's start, step and toe room. A foot's exact
+  size is the one that's made for that very foot.
+- The size that's chosen for a foot is on offer, and is nearer to it than any other on offer. A tie
+  is two different sizes that are equally near, and nearer than all the rest.
 - A foot is off the scale just when it's past the smallest or largest size, and out of that size's
   reach. One that's more than 5 mm outside is never given a size.
-- Two scales with the same formula and the same sizes on offer make the same choice for every foot,
-  however those sizes are split into ranges, ordered or repeated.
+- The choice is the same however the sizes on offer are split into ranges, ordered or repeated.
 - A size has a warning just when it's more than 5 mm from the foot, and the warning has the exact
   distance and the right direction.
-- A pair gets just what its longer foot gets alone, except that it gets no size on a scale that
-  either foot is more than 5 mm outside. Swapping the feet doesn't change the sizes that are chosen.
- `convert` without `--width` takes every size on offer that has room for
-  a foot, and no other. The foot that it passes to the report is the very one that the size is made
-  for. If the other scale has a size for that same foot, it's the one that's chosen.
-- With `--width`, the girth that's passed to the report is exactly the one that the label has in that
-  size: its only girth in the size's rows or, if there's no row, its fitting's.
-- A size goes by the fittings just when its scale has them and no row covers it.
-- By rows, a width is only named if they give that label, and no other, for the size and the girth.
-  Where they give just one label, it's named. They never give a tie.
+- A pair gets the size or the tie that its longer foot gets alone, except that it gets no size on a
+  scale that either foot is more than 5 mm outside. Swapping the feet doesn't change the sizes.
+
+Widths:
+
+- A size goes by the fittings just when its scale has them and no `widths` row covers the size.
+- Rows name a width just when they give one label, and no other, for the size and the girth. They
+  never give a tie.
 - A fitting that's chosen is within 5 mm of the girth in that size, and every other is further. A tie
   is two fittings, narrower first, that are within 5 mm, equally near, and nearer than all the rest.
-  A girth is refused just when it's in a gap, or out of the reach of the narrowest or the widest.
-- The reason for a missing width is the true one: no table, no row for the size, no girth, a girth
-  that's below, above or between the size's widths, or several labels, which are all found.
-- The check on a scale's fittings passes just when every girth is above 0 in every size on offer.
-- A file that's accepted gives as many headings and keys as it has lines that aren't blank or
-  comments. Each key is a row of widths, or is a known one that's given once. `fittings` and
-  `girth step` come together. Each heading gives a scale, with a width, a fitting or a range of sizes
-  for each part between semicolons.
+- A girth gets no fitting just when it's in a gap, or out of the reach of the narrowest or the widest.
+- When a size gets no width, the reason is the true one: no table, no row for the size, no girth, a
+  girth that's below, above or between the size's widths, or several labels, with none left out.
 
-The proofs start from numbers that have been read, and stop at the size, the warning or the width
-that's chosen. They rely on the proofs of Stet's own libraries. These jobs are only tested:
+Conversions:
 
-- Reading numbers and units, telling a comment from the rest of a line, the values that are read
-  from the file, and the line that's blamed for a mistake. Over 11,000 slips in a sample file, and
-  generated damage, are compared with a second reader in `src/model_reader.tests`.
+- Without `--width`, `convert` takes a size just when it's on offer and its last is longer than the
+  toe room.
+- A conversion uses the very foot that the size is made for. If the other scale has a size for that
+  same foot, it's the one that's chosen.
+- With `--width`, it uses exactly the girth that the label has in that size: its only girth in the
+  size's rows or, if there's no row, its fitting's.
+
+A file that's accepted:
+
+- Nothing is skipped. Each line that isn't blank or a comment gives a heading or a key. Each heading
+  gives a scale, and each part between semicolons gives a width, a fitting or a range of sizes. This
+  is proved by counting them, and says nothing of their values.
+- Every key is a known one, and only `widths` comes more than once in a scale. `fittings` and
+  `girth step` come together.
+
+These jobs are only tested:
+
+- Reading the arguments and the file: numbers, units, labels and comments, which scale a line belongs
+  to, accepting a valid file, and the line that's blamed for a mistake. Over 11,000 slips in a sample
+  file, and generated damage, are compared with a second reader in `src/model_reader.tests`.
+- Refusing a file in which a fitting's girth isn't above 0 in some size on offer. The check itself is
+  proved, but not that the reader runs it.
 - Refusing two fittings with one label, matching the label of `--width` however it's typed, and
-  listing a size's labels when it's refused.
+  listing a size's labels when `--width` names one that it doesn't have.
 - Noticing that a row of widths has lost some of its punctuation. A slip that leaves a valid row
   can't be noticed: `E230 F: 240` is one label and its girth.
-- Finding the scales that a command names, and passing the foot, its sizes, their warnings and their
-  widths into the table. Both commands are compared with a model, on generated scales, and
-  `--width` is compared with `--girth`. A pair is compared both ways round, with its widths and the
-  warnings for each foot.
+- Finding the scales that a command names, and putting each size, warning and width in its place in
+  the table. So it's only tested that each foot of a pair gets its warning, and that swapping the feet
+  keeps the widths. Both commands are compared with a model on generated scales, with pairs both ways
+  round, and `--width` is compared with `--girth`.
 - All that's printed, and the exit codes.
 
 Checked as the program runs: that a step or any other divisor is above 0, that a range goes from low
