@@ -39,3 +39,42 @@ These follow README.md or NOTES.md, but could hurt a user.
      then gives G in place of F.
 3. **Should a label such as `E230 F` be refused?** A row that's written `E230 F: 240`, for
    `E: 230; F: 240`, is accepted. E is lost, and a girth of 240 mm is told `E230 F`.
+
+## 2027-01-06, at 7930447
+
+A second review, of what the one above didn't try. No new bug was found. The code hasn't changed, so
+the `-½` bug and the three questions above still stand.
+
+### What was tried
+
+- 3,500 commands on 700 scales that were built from a known size and fitting. Each time the file was
+  written afresh, in other units, forms of number, orders of lines and base sizes for the fittings,
+  with negative sizes among them. The printed size, width, length and girth were fed back to `convert`
+  and `foot`, alone and as a pair. Every answer was the known one.
+- The release that README.md says to build, beside `stet build`'s program, on over 100 commands: options
+  that are short, joined, repeated, empty or between the feet, unquoted fractions, several mistakes
+  at once, names and labels in other scripts or that look like options, and one scale inside another.
+  The two always agreed.
+- 300 runs while the file was being replaced by renaming. Each answered from one whole version.
+- 100,000 labels for one girth, 100,000 fittings with different denominators, 200,000 accents on one
+  letter, a step of 5,000 digits over 5,000, and `--width` to 20,000 scales. Each took under 1 s.
+
+### For the owner to decide
+
+README.md allows the first two, but they give a width that the user didn't mean, with no warning.
+Their lines are added to the supplied UK scale, which is in inches, with `girth step = 1/4` after a
+`fittings` line.
+
+1. **Should a girth that's plainly in the wrong unit be refused in the file?** A unit at the end of a
+   range is for both ends, but one at the end of a line is for its last cell alone.
+   - With `fittings 8 = E: 229; F: 235; G: 241 mm`, E and F are read as inches, so F is 5,969 mm.
+     `convert 8 UK UK --girth 236mm` gives G. With `mm` in each cell it gives F.
+   - With `widths 8 = F: 9 to 240 mm`, the 9 is read as millimeters. `convert 8 UK UK --girth 150mm`
+     gives F. With `9 in to 240 mm` that girth is below every width.
+2. **Should a label with `：` or `；` in it be refused?** This widens question 3 above, since here no
+   punctuation is missing. These are the full-width marks of a Chinese or Japanese chart. With
+   `fittings 8 = E: 9; F：9¼； G: 9½`, F is lost, and `convert 8 UK UK --girth 9.18in` gives a plain E
+   in place of F. The odd label isn't printed, so nothing shows the slip. `E: 9; F 9¼,G: 9½` does the same.
+3. **Should names ignore case in Turkish too?** NOTES.md says that scale names ignore case, and they do
+   by Unicode's default rules. But `[Kadın]` isn't found as `KADIN`, nor `[İngiliz]` as `ingiliz`, and
+   a file may have both `[Kadın]` and `[KADIN]`. This is minor: the refusal lists the file's names.
