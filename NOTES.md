@@ -1,12 +1,5 @@
 # Notes
 
-## Open questions about the spec
-
-- Should rules 4 and 9 cover the shorter foot of a pair? The ticket for pairs lets the longer foot
-  decide the size, but doesn't mention warnings, or a shorter foot that's off the scale. So both rules
-  are kept for each foot: a size that's more than 5 mm from the shorter foot says so, and a pair gets
-  no size on a scale that its shorter foot is more than 5 mm below, even if the longer would get one.
-
 ## Rules that must always hold
 
 1. Nothing is ever rounded: a third of an inch, taken three times, is exactly an inch.
