@@ -633,6 +633,24 @@ test "the second length is in the help" with scenarios {
   })
 }
 
+// The UK scale with another line of fittings, which is line 7.
+fn uk_with_fittings(cells: Str) -> List<Text> {
+  [graded_uk.replace("E: 9; F: 9 1/4; G: 9 1/2", cells)]
+}
+
+test "a unit that's written once in a line doesn't leave the rest in inches" with scenarios {
+  command = "convert 8 UK UK --girth 236mm"
+  with_tool(() => {
+    expect run_on(uk_with_fittings("E: 229; F: 235; G: 241 mm"), command) == refusal(
+      1,
+      "scales.txt:7: a girth with no unit is read as 'in', which makes this line's largest more "
+        + "than twice its smallest: write the unit in every cell, as in 'E: 229 mm; F: 235 mm'",
+    )
+    expect run_on(uk_with_fittings("E: 229 mm; F: 235 mm; G: 241 mm"), command).stdout
+      .ends_with("  F\n")
+  })
+}
+
 // The model has no fractions. It counts sizes in halves, and lengths in ticks of 1/240 mm, and it
 // looks at every size on offer.
 const ticks_per_mm = 240
