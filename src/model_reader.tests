@@ -130,6 +130,18 @@ fn fitting(cell: Str, scale_unit: Fraction) -> (Fraction, Text)? {
   }
 }
 
+// Whether a line has no cell that may have been meant in another cell's unit.
+fn are_units_clear(value: Str, girths: [Fraction], scale_unit: Fraction) -> Bool {
+  named = value.split(';').map(cell => {
+    (low, high) = sides(words(cell.split(':').list()[1]), "to")
+    [own_unit(low), own_unit(high)].filter_map(unit => unit)
+  })
+
+  named.all(units => not units.is_empty())
+    or named.all(units => units.all(unit => unit == scale_unit))
+    or girths.all(girth => girths.all(other => girth.is_at_most(other.plus(other))))
+}
+
 fn are_distinct(cells: [(Fraction, Text)]) -> Bool {
   cells.all(cell => cells.count(other => other.0 == cell.0 or other.1 == cell.1) == 1)
 }
@@ -162,14 +174,18 @@ fn Reading.add_scale(edit self, block: Block) {
       ["widths", _, ..] => {
         row = each_part(line.value, cell => band(line.key[1..], cell, mm))
         bands.append(row else [])
-        row is not none
+        girths = (row else []).flat_map(cell => [cell.girths_mm.low, cell.girths_mm.high])
+        row is not none and are_units_clear(line.value, girths, mm)
       }
       ["fittings", _, ..] if fittings_at > 0 => false
       ["fittings", _, ..] => {
         fittings_at = line.number
         base = number(line.key[1..])
         cells = each_part(line.value, cell => fitting(cell, mm))
-        base is not none and cells is some(found) and are_distinct(found)
+        base is not none
+          and cells is some(found)
+          and are_distinct(found)
+          and are_units_clear(line.value, found.map(cell => cell.0), mm)
       }
       _ if not seen.add(line.key.join(" ")) => false
       ["girth", "step"] => {

@@ -209,6 +209,55 @@ test "slips of punctuation never change a table unnoticed" (cells: [ChartCell; 4
   }
 }
 
+// Writes a scale whose line 7 is this line of widths or fittings. Its girths hardly shrink, so that
+// no fitting is refused for having none left in the smallest size.
+fn scale_with(line: Str, unit: Unit = :inch) -> Text {
+  step = if line.starts_with("fittings") { "\ngirth step = 1/1000" } else { "" }
+  valid.cut_text("widths").0.replace("= in", "= {unit.symbol}") + line + step
+}
+
+// With so few girths, one is often just twice another.
+type Inches = Int where 0 <= it <= 9
+
+data DrawnGirth { inches: Inches, unit: Unit? }
+data DrawnCell { low: DrawnGirth, high: DrawnGirth } where low.inches <= high.inches
+
+fn DrawnGirth.text(self, implied: Unit) -> Text {
+  unit = @unit else implied
+  numbers.decimal_or_mixed(Fraction(254 * @inches, unit.tenths_of_mm)) + (@unit?.symbol else "")
+}
+
+fn DrawnCell.text(self, scale_unit: Unit) -> Text {
+  implied = @low.unit else @high.unit else scale_unit
+  if @low == @high { @low.text(implied) } else { "{@low.text(implied)} to {@high.text(implied)}" }
+}
+
+fn expect_units_judged(key: Str, cells: [DrawnCell], unit: Unit) {
+  written = List.filled_by(cells.size, at => "W{at}: {cells[at].text(unit)}").join("; ")
+  ends = cells.map(cell => cell.low) + cells.map(cell => cell.high)
+  is_in_doubt = cells.any(cell => cell.low.unit is none and cell.high.unit is none)
+    and ends.any(end => end.unit is some(named) and named != unit)
+    and ends.any(large => ends.any(small => large.inches > 2 * small.inches))
+
+  expect outcome(scale_with("{key} 8 = {written}", unit)).starts_with(
+    if is_in_doubt { "7: a girth with no unit is read as '{unit.symbol}'" } else { "accepted" }
+  )
+}
+
+test "a row is refused just when its units are in doubt" (cells: [DrawnCell; 3]) {
+  expect_units_judged("widths", cells[..each(1..4)], each(Unit.all))
+}
+
+test "fittings are refused just when their units are in doubt" (units: [Unit?; 3]) {
+  inches: [Inches; 3] = each([4, 6, 8], [4, 6, 9], [9, 4, 6], [6, 9, 4], [8, 4, 5])
+  cells = List.filled_by(3, at => {
+    girth = DrawnGirth { inches: inches[at], unit: units[at] }
+    DrawnCell { low: girth, high: girth }
+  })
+
+  expect_units_judged("fittings", cells, each(Unit.all))
+}
+
 // Expects the very scales that the model reads, or a refusal at a line that it can't read either.
 fn expect_as_model(text: Str) {
   reading = model_reader.read_file(text)
