@@ -22,6 +22,8 @@
 12. A converted width is for exactly the girth of the width that I gave.
 13. A size that I'm given for a pair is one that its longer foot would get alone.
 14. Swapping the two lengths never changes which sizes and widths I'm given.
+15. A line of widths or fittings that breaks a rule in README.md's "Slips in a pasted chart" is
+    pointed out, and never gives me a width.
 
 ## Other rules
 
@@ -49,6 +51,8 @@
 - Each size of a tie gets its own width.
 - A tie, a missing width and a foot that's off a scale are all answers, and exit with 0.
 - One mistake anywhere in the file stops the command. The first that's found is reported.
+- A range with a unit at each end, as in `9 in to 240 mm`, names both for the rule on mixed units. A
+  girth of 0 counts as a line's smallest there.
 - A line ends with LF or CR LF. Any other line break in the middle of one, such as a lone CR, is a
   mistake, even in a comment.
 - Scale names and keys ignore case, and two scales can't share a name. Labels keep their case, so

@@ -110,6 +110,15 @@ the fitting.
 `widths` rows are the maker's exceptions. A size that any row covers goes by its rows alone, even
 where they name no width, and every other size goes by the fittings.
 
+### Slips in a pasted chart
+
+A `widths` or `fittings` line is refused, with its number and how to write it, if it has:
+
+- **Mixed units that are far apart,** as `E: 229; F: 235; G: 241 mm` has on a scale in inches. If one
+  cell has no unit, and another names a unit other than the scale's, the line's largest girth may be
+  twice its smallest at most, counting both ends of every range. Other lines have no such limit, so
+  write the unit in every cell.
+
 ## What's proved, and what's tested
 
 These are proved, for fractions of any size, whenever the program gives an answer. The proofs start

@@ -110,12 +110,33 @@ fn read_label(entry: Entry, text: Str) -> Text {
   unicode.nfc(label)  // An accent can be typed in two ways, and labels are compared with `==`.
 }
 
+// Returns the units that a cell such as "E: 9 in to 240 mm" names.
+fn units_in(cell: Str) -> List<Unit> {
+  (low, high) = range_ends(cell.cut(':').1 else return [])
+  [low, high].filter_map(end => split_unit(end).1)
+}
+
+// A chart may give a line's unit just once, as in "E: 229; F: 235 mm", but a cell with no unit is
+// read in the scale's. That shows as girths which no one size could have.
+fn check_units(entry: Entry, girths_mm: [Fraction], scale_unit: Unit) {
+  named = entry.value.split(';').map(cell => units_in(cell))
+  if named.any(units => units.is_empty())
+      and named.any(units => units.any(unit => unit != scale_unit))
+      and widths.are_far_apart(girths_mm) {
+    fail mistake(
+      entry,
+      "a girth with no unit is read as '{scale_unit.symbol}', which makes this line's largest more "
+        + "than twice its smallest: write the unit in every cell, as in 'E: 229 mm; F: 235 mm'",
+    )
+  }
+}
+
 // Reads a row such as "widths 8 = E: 230 to 239; F: 240 to 249".
 fn read_bands(entry: Entry, written_sizes: Str, unit: Unit) -> List<Band> {
   claim if succeeds { result.size == part_count(entry) }
 
   size_span = read_size_span(entry, written_sizes)
-  entry.value.split_text(";").map(cell => {
+  bands = entry.value.split_text(";").map(cell => {
     if cell.cut(':') is (label, some(girths)) and not label.is_blank() {
       Band {
         sizes: size_span,
@@ -126,6 +147,9 @@ fn read_bands(entry: Entry, written_sizes: Str, unit: Unit) -> List<Band> {
       fail mistake(entry, "expected a label and its girths, as in 'E: 230 to 239'")
     }
   })
+
+  check_units(entry, bands.flat_map(band => [band.girths_mm.low, band.girths_mm.high]), unit)
+  bands
 }
 
 fn read_fitting(entry: Entry, cell: Str, unit: Unit) -> (Text, Length) {
@@ -160,6 +184,7 @@ fn read_girths(entry: Entry, unit: Unit) -> Map<Fraction, Text> {
     labels[girth.mm] = label
   }
 
+  check_units(entry, labels.keys(), unit)
   labels
 }
 

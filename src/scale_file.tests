@@ -151,7 +151,7 @@ table ChartLabel | written: Str {
 
 table ChartGirths | written: Str | low_mm: Int | high_mm: Int {
   single          | "10"         | 254         | 254
-  sign            | "7½ cm"      | 75          | 75
+  sign            | "17½ cm"     | 175         | 175
   with_unit       | "240mm"      | 240         | 240
   decimal         | "23.5cm"     | 235         | 235
   range           | "5 to 10"    | 127         | 254
@@ -256,6 +256,16 @@ test "fittings are refused just when their units are in doubt" (units: [Unit?; 3
   })
 
   expect_units_judged("fittings", cells, each(Unit.all))
+}
+
+test "mixed units may give a girth that's exactly twice another, and no more" {
+  key = each("widths", "fittings")
+  expect outcome(scale_with("{key} 8 = E: 5; F: 254 mm")) == "accepted"
+  expect outcome(scale_with("{key} 8 = E: 5; F: 254.001 mm")).starts_with("7: a girth with no unit")
+}
+
+test "a label that ends like a unit isn't one" {
+  expect outcome(scale_with("widths 8 = thin to slim: 9; F: 25", :centimeter)) == "accepted"
 }
 
 // Expects the very scales that the model reads, or a refusal at a line that it can't read either.
