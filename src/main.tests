@@ -651,6 +651,49 @@ test "a unit that's written once in a line doesn't leave the rest in inches" wit
   })
 }
 
+fn slash_refusal(line: Int, written: Str) -> CommandResult {
+  refusal(
+    1,
+    "scales.txt:{line}: '{written}' has no whole number before its fraction: write a number as in "
+      + "'9 1/4' or '0 1/2', and a row for several sizes as in 'widths 7 to 8'",
+  )
+}
+
+test "a girth that lost its space isn't taken for another fraction" with scenarios {
+  with_tool(() => {
+    expect run_on(uk_with_fittings("E: 9; F: 91/4; G: 9 1/2"), "convert 8 UK UK --girth 9.35in")
+      == slash_refusal(7, "91/4")
+  })
+}
+
+test "a row for sizes 7/8 isn't taken for a fraction of a size" with scenarios {
+  with_tool(() => {
+    expect run_on(["{graded_uk}widths 7/8 = E: 9 1/4\n"], "convert 8 UK UK --girth 9.25in")
+      == slash_refusal(9, "7/8")
+  })
+}
+
+test "labels, other lines and arguments may have a fraction with no whole number" with scenarios {
+  scale = graded_uk.cut_text("fittings").0.replace("8 1/3", "25/3") + """
+    widths 8 1/2 = E: 5 to 9; F 1/2: 229 to 254 mm
+    widths 0 1/2 to 2 = E: 0 to 7 1/4; F: 7½ to 20 in
+    widths 9 = E: 0 to 9 in; F: 229 to 999 mm
+    """
+  expected = """
+    From: UK 8 1/2
+    Foot length: 266.7 mm (10 1/2 in)
+    Girth: 234.95 mm (9 1/4 in)
+
+    Scale  Size   Exact size  Width
+    UK     8 1/2  8 1/2       F 1/2
+
+    """
+  with_tool(() => {
+    expect run_on([scale], "convert 17/2 UK UK --girth 37/4in")
+      == CommandResult { stdout: expected }
+  })
+}
+
 // The model has no fractions. It counts sizes in halves, and lengths in ticks of 1/240 mm, and it
 // looks at every size on offer.
 const ticks_per_mm = 240
