@@ -111,9 +111,22 @@ fn is_label(written: Str) -> Bool {
   not written.is_blank()
 }
 
+// Whether each slash in a number or a range is in a word that follows a whole number.
+fn are_slashes_clear(written: [Text]) -> Bool {
+  for at, word in written {
+    follows_digit = at > 0 and written[at - 1].bytes.last() is some('0'..='9')
+    if word.has('/') and not follows_digit { return false }
+  }
+
+  true
+}
+
 fn band(row: [Text], cell: Str, scale_unit: Fraction) -> Band? {
   [label, girths] = cell.split(':').list() else return none
-  if not is_label(label) { return none }
+  if not (is_label(label) and are_slashes_clear(row) and are_slashes_clear(words(girths))) {
+    return none
+  }
+
   (low, high) = sides(words(girths), "to")
   unit = own_unit(low) else own_unit(high) else scale_unit
   girths_mm = try span(try length(low, unit)?.mm, try length(high, unit)?.mm)
@@ -123,7 +136,7 @@ fn band(row: [Text], cell: Str, scale_unit: Fraction) -> Band? {
 fn fitting(cell: Str, scale_unit: Fraction) -> (Fraction, Text)? {
   [label, written] = cell.split(':').list() else return none
   girth = try length(words(written), scale_unit)
-  if is_label(label) and girth.mm.is_positive() {
+  if is_label(label) and girth.mm.is_positive() and are_slashes_clear(words(written)) {
     (girth.mm, unicode.nfc(label.trim()))
   } else {
     none
@@ -180,7 +193,7 @@ fn Reading.add_scale(edit self, block: Block) {
       ["fittings", _, ..] if fittings_at > 0 => false
       ["fittings", _, ..] => {
         fittings_at = line.number
-        base = number(line.key[1..])
+        if are_slashes_clear(line.key[1..]) { base = number(line.key[1..]) }
         cells = each_part(line.value, cell => fitting(cell, mm))
         base is not none
           and cells is some(found)

@@ -268,6 +268,36 @@ test "a label that ends like a unit isn't one" {
   expect outcome(scale_with("widths 8 = thin to slim: 9; F: 25", :centimeter)) == "accepted"
 }
 
+// Each place where a line of widths or fittings has a number, which stands for N.
+const number_places = [
+  "widths N = E: 9",
+  "widths -N = E: 9",
+  "widths - N to 10 = E: 9",
+  "widths 0 to N = E: 9",
+  "widths 8 = E: N",
+  "widths 8 = E: 9 cm; F: Ncm",
+  "widths 8 = E: N in to 999",
+  "widths 8 = E: 0 to N mm",
+  "fittings N = E: 9",
+  "fittings -N = E: 9",
+  "fittings 8 = E: N",
+  "fittings 8 = E: 10; F: Nin",
+]
+
+type Eighths = Int where 1 <= it <= 7
+
+test "a lost space never changes a table unnoticed" (whole: Inches, eighths: Eighths) {
+  text = scale_with(each(number_places))
+  meant = parse(text.replace("N", "{whole}.{125 * eighths}"))
+  sign = "⅛¼⅜½⅝¾⅞".char_list()[eighths - 1]
+  expect parse(text.replace("N", "{whole} {eighths}/8")) == meant
+  expect parse(text.replace("N", "{whole}{sign}".trim_prefix("0"))) == meant
+
+  slip = each("{whole}{eighths}/8", "{eighths}/8")
+  expect outcome(text.replace("N", slip)).starts_with("7: ")
+  expect outcome(text.replace("N", slip)).contains("{slip}' has no whole number before")
+}
+
 // Expects the very scales that the model reads, or a refusal at a line that it can't read either.
 fn expect_as_model(text: Str) {
   reading = model_reader.read_file(text)
