@@ -118,6 +118,9 @@ A `widths` or `fittings` line is refused, with its number and how to write it, i
   cell has no unit, and another names a unit other than the scale's, the line's largest girth may be
   twice its smallest at most, counting both ends of every range. Other lines have no such limit, so
   write the unit in every cell.
+- **A size or a girth with a slash, and no whole number before its fraction,** such as `91/4`, `7/8`
+  or `1/2`. Write `9 1/4`, `0 1/2`, `½` or `0.5`, and `widths 7 to 8` for two sizes. Labels, other lines
+  and the command's arguments may have any fraction.
 
 ## What's proved, and what's tested
 

@@ -746,10 +746,12 @@ fn ModelScale.reach_ticks(self) -> Int {
   if @extra_sizes == 0 { five_mm } else { min(@half_gap_ticks(), five_mm) }
 }
 
+fn with_whole(top: Int, bottom: Int) -> Text { "{top / bottom} {top % bottom}/{bottom}" }
+
 // Each size has a width of its own for a girth of 240 mm, so a width from the wrong row would show.
 fn ModelScale.text(self, name: Str) -> Text {
   offered = @offered()
-  rows = offered.map(halves => "widths {halves}/2 = {name}{halves}: 24 cm\n")
+  rows = offered.map(halves => "widths {with_whole(halves, 2)} = {name}{halves}: 24 cm\n")
   """
     [{name}]
     unit = {if @unit is :inch { "in" } else { @unit.name }}
@@ -892,9 +894,9 @@ fn GradedModel.girth_ticks(self, at: Int, halves: Int) -> Int {
 }
 
 fn GradedModel.text(self, name: Str) -> Text {
-  cells = [1, 2, 0].map(at => "W{at}: {@girth(at)}/12").join("; ")
+  cells = [1, 2, 0].map(at => "W{at}: {with_whole(@girth(at), 12)}").join("; ")
   @scale.text(name).cut_text("widths").0
-    + "fittings {@base_halves}/2 = {cells}\ngirth step = {@step()}/12\n"
+    + "fittings {with_whole(@base_halves, 2)} = {cells}\ngirth step = {@step()}/12\n"
 }
 
 test "a width converts as its girth does, and to itself on its own scale" (

@@ -57,6 +57,11 @@ pub fn parse(text: Str) -> Fraction? {
   Fraction(0).minus(try parse_unsigned(magnitude))
 }
 
+// Whether the text is a number such as "17/2" or "-1/2", with no whole number before its fraction.
+pub fn is_bare_ratio(text: Str) -> Bool {
+  text.has('/') and parse_ratio(text.trim().trim_prefix("-").trim()) is not none
+}
+
 // Writes a whole number and a proper fraction, as in "8 1/2", leaving out either if it's 0.
 pub fn mixed(number: Fraction) -> Text {
   if number.is_negative() { return "-{mixed(Fraction(0).minus(number))}" }

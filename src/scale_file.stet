@@ -38,6 +38,21 @@ fn ordered_span(entry: Entry, low: Fraction, high: Fraction) -> Span {
   Span { low, high }
 }
 
+// In a table's size or girth, "91/4" has likely lost a space, and "7/8" is likely two sizes.
+fn check_slashes(entry: Entry, text: Str) {
+  (low, high) = range_ends(text)
+  for end in [low, high] {
+    number = split_unit(end).0.trim()
+    if numbers.is_bare_ratio(number) {
+      fail mistake(
+        entry,
+        "'{number}' has no whole number before its fraction: write a number as in "
+          + "'9 1/4' or '0 1/2', and a row for several sizes as in 'widths 7 to 8'",
+      )
+    }
+  }
+}
+
 fn read_size_span(entry: Entry, text: Str) -> Span {
   (low, high) = range_ends(text)
   ordered_span(entry, read_number(entry, low), read_number(entry, high))
@@ -45,6 +60,7 @@ fn read_size_span(entry: Entry, text: Str) -> Span {
 
 // In "230 to 240 mm", the unit is meant for both ends, and so it is in "230 mm to 240".
 fn read_girth_span(entry: Entry, text: Str, scale_unit: Unit) -> Span {
+  check_slashes(entry, text)
   (low, high) = range_ends(text)
   unit = split_unit(high).1 else split_unit(low).1 else scale_unit
   ordered_span(entry, read_length(entry, low, unit).mm, read_length(entry, high, unit).mm)
@@ -135,6 +151,7 @@ fn check_units(entry: Entry, girths_mm: [Fraction], scale_unit: Unit) {
 fn read_bands(entry: Entry, written_sizes: Str, unit: Unit) -> List<Band> {
   claim if succeeds { result.size == part_count(entry) }
 
+  check_slashes(entry, written_sizes)
   size_span = read_size_span(entry, written_sizes)
   bands = entry.value.split_text(";").map(cell => {
     if cell.cut(':') is (label, some(girths)) and not label.is_blank() {
@@ -154,6 +171,7 @@ fn read_bands(entry: Entry, written_sizes: Str, unit: Unit) -> List<Band> {
 
 fn read_fitting(entry: Entry, cell: Str, unit: Unit) -> (Text, Length) {
   if cell.cut(':') is (label, some(girth)) and not label.is_blank() {
+    check_slashes(entry, girth)
     return (read_label(entry, label), read_length(entry, girth, unit))
   }
 
@@ -216,7 +234,9 @@ fn read_fittings(section: Section, unit: Unit, offered: Sizes) -> Fittings? {
   match (rows, steps) {
     ([], []) => none
     ([row], [step]) => {
-      base_size = read_number(row, row.key.trim_prefix("fittings "))
+      written_size = row.key.trim_prefix("fittings ")
+      check_slashes(row, written_size)
+      base_size = read_number(row, written_size)
       graded = Fittings { base_size, labels: read_girths(row, unit), step: read_step(step, unit) }
       check_girths(row, graded, offered)
       graded
