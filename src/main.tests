@@ -694,6 +694,17 @@ test "labels, other lines and arguments may have a fraction with no whole number
   })
 }
 
+test "a cell with full-width punctuation isn't taken for part of the next label" with scenarios {
+  with_tool(() => {
+    expect run_on(uk_with_fittings("E: 9; F：9¼； G: 9½"), "convert 8 UK UK --girth 9.18in")
+      == refusal(
+        1,
+        "scales.txt:7: a label can't have the full-width '：' in it: "
+          + "use plain punctuation, as in 'E: 230; F: 240'",
+      )
+  })
+}
+
 // The model has no fractions. It counts sizes in halves, and lengths in ticks of 1/240 mm, and it
 // looks at every size on offer.
 const ticks_per_mm = 240
