@@ -108,7 +108,7 @@ fn is_label(written: Str) -> Bool {
     if word.contains("=") or (0 < at < parts.size - 1 and is_figure(word)) { return false }
   }
 
-  not written.is_blank()
+  not written.is_blank() and ["：", "；", "＝"].all(mark => not written.contains(mark))
 }
 
 // Whether each slash in a number or a range is in a word that follows a whole number.

@@ -181,7 +181,7 @@ fn chart(cells: [ChartCell; 4], marks: [Text]) -> Text {
 }
 
 const right_marks: List<Text> = [" = ", ": ", "; ", ": ", "\n", " = ", ": ", "; ", ": "]
-const any_mark: List<Text> = [" ", ", ", "; ", ": ", " = ", "\n"]
+const any_mark: List<Text> = [" ", ", ", "; ", ": ", " = ", "\n", "；", "：", "＝"]
 
 // The model reader knows only what was written. This knows what was meant, so it can catch a layout
 // that's too loose.
@@ -296,6 +296,20 @@ test "a lost space never changes a table unnoticed" (whole: Inches, eighths: Eig
   slip = each("{whole}{eighths}/8", "{eighths}/8")
   expect outcome(text.replace("N", slip)).starts_with("7: ")
   expect outcome(text.replace("N", slip)).contains("{slip}' has no whole number before")
+}
+
+test "a label is kept, unless it has a full-width mark anywhere in it" (drawn: ChartLabel) {
+  label: Str = each(drawn.written, "E230 F", "F 9¼,G", "３Ｅ（幅広）")
+  text = scale_with("{each("widths", "fittings")} 8 = A: 9; LABEL: 10")
+  expect parse(text.replace("LABEL", label))[0].girth_of(Fraction(8), label)
+    == :one(Length { mm: Fraction(254) })
+
+  mark = each("：", "；", "＝")
+  chars = label.char_list().map(char => "{char}")
+  for at in 0..=chars.size {
+    expect outcome(text.replace("LABEL", chars[..at].join("") + mark + chars[at..].join("")))
+      .starts_with("7: a label can't have the full-width '{mark}' in it")
+  }
 }
 
 // Expects the very scales that the model reads, or a refusal at a line that it can't read either.
