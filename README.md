@@ -121,6 +121,7 @@ A `widths` or `fittings` line is refused, with its number and how to write it, i
 - **A size or a girth with a slash, and no whole number before its fraction,** such as `91/4`, `7/8`
   or `1/2`. Write `9 1/4`, `0 1/2`, `½` or `0.5`, and `widths 7 to 8` for two sizes. Labels, other lines
   and the command's arguments may have any fraction.
+- **A full-width `：`, `；` or `＝` in a label,** as in `F：9¼； G: 9½`. Retype it as `:`, `;` or `=`.
 
 ## What's proved, and what's tested
 

@@ -114,6 +114,14 @@ fn read_label(entry: Entry, text: Str) -> Text {
     fail mistake(entry, "a label can't have '=' in it: give each row of widths its own line")
   }
 
+  if label.chars.first_where(char => char is '：' | '；' | '＝') is some(mark) {
+    fail mistake(
+      entry,
+      "a label can't have the full-width '{mark}' in it: "
+        + "use plain punctuation, as in 'E: 230; F: 240'",
+    )
+  }
+
   words = label.words().list()
   if words.size > 2 and words[1..words.size - 1].any(word => is_figure(word)) {
     fail mistake(
