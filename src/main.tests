@@ -705,6 +705,40 @@ test "a cell with full-width punctuation isn't taken for part of the next label"
   })
 }
 
+fn uk_with_sizes(sizes: Str) -> Text { graded_uk.cut_text("sizes").0 + "sizes = {sizes}\n" }
+
+test "a size that starts with -½ isn't taken for an option" with scenarios {
+  expected = """
+    From: UK -1/2
+    Foot length: 190.5 mm (7 1/2 in)
+
+    Scale  Size  Exact size  Width
+    UK     -1/2  -1/2        none: this scale has no width table
+
+    """
+  with_tool(() => {
+    expect run_on([uk_with_sizes("-½ to 13 by ½")], "convert -½ UK UK")
+      == CommandResult { stdout: expected }
+  })
+}
+
+test "a length that starts with -½ is refused as that foot's" with scenarios {
+  with_tool(() => {
+    expect run_command("foot 26cm -½in") == refusal(2, "the right foot's length has to be above 0")
+    expect run_command(each("foot -½in 26cm", "foot 0mm -½in"))
+      == refusal(2, "the left foot's length has to be above 0")
+  })
+}
+
+test "a mistyped option is named, even where a number could stand" with scenarios {
+  option = each("-x", "--grith", "--½")
+  with_tool(() => {
+    ended = run_command(each("foot {option}", "foot 26cm {option}", "convert {option} UK UK"))
+    expect ended.exit_code == 2 and ended.stdout == ""
+    expect ended.stderr.contains("unknown option") and ended.stderr.contains(option)
+  })
+}
+
 // The model has no fractions. It counts sizes in halves, and lengths in ticks of 1/240 mm, and it
 // looks at every size on offer.
 const ticks_per_mm = 240
