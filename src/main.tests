@@ -739,6 +739,33 @@ test "a mistyped option is named, even where a number could stand" with scenario
   })
 }
 
+// Each place where a command has a number, which stands for N, among options of each form.
+const number_places = [
+  "convert N UK UK",
+  "-sscales.txt convert -g240mm N UK UK",
+  "convert -- N UK UK",
+  "foot Nin --scales scales.txt",
+  "foot Nin 26cm",
+  "foot 26cm Nin --girth=240mm",
+  "foot 26cm -g Nin",
+  "foot 1mm 2mm Nin",
+]
+
+test "a fraction sign gets the same answer as a slash, wherever it is" with scenarios {
+  at = each(0..11)
+  sign = "½⅓⅔¼¾⅙⅚⅛⅜⅝⅞".char_list()[at]
+  twenty_fourths = [12, 8, 16, 6, 18, 4, 20, 3, 9, 15, 21][at]
+  with_tool(() => {
+    write_file("scales.txt", uk_with_sizes("-11 to 13 by 1/24"))
+    for command in number_places {
+      for start in ["", "-", "10 ", "-10 "] {
+        expect run_command(command.replace("N", "{start.trim()}{sign}"))
+          == run_command(command.replace("N", "'{start}{twenty_fourths}/24'"))
+      }
+    }
+  })
+}
+
 // The model has no fractions. It counts sizes in halves, and lengths in ticks of 1/240 mm, and it
 // looks at every size on offer.
 const ticks_per_mm = 240
