@@ -24,6 +24,7 @@
 14. Swapping the two lengths never changes which sizes and widths I'm given.
 15. A line of widths or fittings that breaks a rule in README.md's "Slips in a pasted chart" is
     pointed out, and never gives me a width.
+16. A size or a foot's length in a command gets the same answer with a fraction sign as with a slash.
 
 ## Other rules
 
@@ -63,3 +64,6 @@
 - The ranges in `sizes` may overlap and be in any order, and each has to land on its last size.
 - `convert` refuses a size that its scale doesn't offer, or whose last is no longer than the toe room.
 - If `--girth`, `--width` or `--scales` is given twice, the last one counts.
+- With `--scales`, a foot's length that starts with a minus is reported ahead of a problem with the file.
+  A size such as `"-½ "`, with a space after its sign, is refused there until it's put after `--`,
+  and the message says so. That's a gap in rule 16.

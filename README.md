@@ -45,7 +45,8 @@ foot, its cell says by how much and which way, as in `24 (43 1/3 mm too small)` 
 `40 (tie, 53 1/3 mm too big)`.
 
 A number can be written as `8.5`, `17/2`, `"8 1/2"` or `8½`, and a measurement ends with `mm`, `cm`
-or `in`. The exit code is 1 for a problem with the file, 2 for a wrong argument, and 3 if the output
+or `in`. The fraction signs are ½ ⅓ ⅔ ¼ ¾ ⅙ ⅚ ⅛ ⅜ ⅝ and ⅞. `-½` is a number, just as `-1/2` is, and not
+an option. The exit code is 1 for a problem with the file, 2 for a wrong argument, and 3 if the output
 couldn't be written.
 
 ## Sizing a pair

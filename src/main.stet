@@ -2,6 +2,7 @@ import cli
 import io
 import system
 import unicode
+import ./arguments { Argument }
 import ./fraction { Fraction }
 import ./length { Length }
 import ./numbers
@@ -14,18 +15,20 @@ import ./sections { with_plain_spaces }
 
 // Converts foot measurements among shoe sizing scales, in exact fractions.
 data Options {
-  scales: cli.File?,  // the file of scales (default: scales.txt)
-  girth: Text?,       // the distance around the ball of the foot, such as 240mm
-  width: Text?,       // for convert: use the girth that this width has in the size, such as F
+  scales: Argument?,  // the file of scales (default: scales.txt)
+  girth: Argument?,   // the distance around the ball of the foot, such as 240mm
+  width: Argument?,   // for convert: use the girth that this width has in the size, such as F
   command: Command,
 }
 
 type Command =
   // print the size on each scale for a length such as 26.5cm or "10 1/3 in".
   // For a pair, give the left foot's length and then the right's: it's sized for the longer
-  | foot(length: Text, right: Text?)
-  | convert(size: Text, from: Text, to: Text?)  // convert a size to one scale, or to all the others
+  | foot(length: Argument, right: Argument?)
+  // convert a size to one scale, or to all the others
+  | convert(size: Argument, from: Argument, to: Argument?)
 
+// An option that's added here is needed in `arguments.FileOption` too.
 Options is cli.Cli {
   scales as "-s --scales FILE",
   girth as "-g --girth GIRTH",
@@ -157,7 +160,7 @@ fn targets_for(scales: [Scale], source: Scale, name: Str?) -> List<Scale> {
 
 // Returns the label in the form that the file's labels are kept in.
 fn read_width(options: Options) -> Text? {
-  written = try options.width
+  written = try options.width?.typed
   if options.command is :foot(_, _) { fail Failure.bad_argument("--width is only for convert") }
   if options.girth is not none {
     fail Failure.bad_argument("give --width or --girth, but not both")
@@ -166,17 +169,38 @@ fn read_width(options: Options) -> Text? {
   unicode.nfc(with_plain_spaces(written))
 }
 
+fn scales_path(options: Options) -> Path {
+  if options.scales is none { return "scales.txt" }
+
+  // The file can't be found beside a length such as "-½in", so a negative one is refused first.
+  match options.command {
+    :foot(length, none) if length.typed.starts_with("-") =>
+      _ = read_measurement("length", length.typed)
+    :foot(left, some(right)) if left.typed.starts_with("-") or right.typed.starts_with("-") =>
+      _ = read_pair(left.typed, right.typed)
+    else => {}
+  }
+
+  arguments.scales_path()
+}
+
 fn run(options: Options) {
   width = read_width(options)
-  girth: Length? = if options.girth is some(text) { read_measurement("girth", text) } else { none }
-  scales = load_scales(if options.scales is some(file) { file.path() } else { "scales.txt" })
+  girth: Length? = if options.girth?.typed is some(text) {
+    read_measurement("girth", text)
+  } else {
+    none
+  }
+
+  scales = load_scales(scales_path(options))
   output = match options.command {
     :foot(length, none) =>
-      report.sizes_for(scales, Foot { length: read_measurement("length", length), girth })
-    :foot(left, some(right)) => report.sizes_for_pair(scales, read_pair(left, right), girth)
+      report.sizes_for(scales, Foot { length: read_measurement("length", length.typed), girth })
+    :foot(left, some(right)) =>
+      report.sizes_for_pair(scales, read_pair(left.typed, right.typed), girth)
     :convert(size, from, to) => {
-      source = find_scale(scales, from)
-      convert(source, size, targets_for(scales, source, to), girth, width)
+      source = find_scale(scales, from.typed)
+      convert(source, size.typed, targets_for(scales, source, to?.typed), girth, width)
     }
   }
 
@@ -186,8 +210,8 @@ fn run(options: Options) {
 }
 
 fn main() -> u8 {
-  options = cli.read<Options>("lasts") catch e { return cli.report(e) }
-  run(options) catch failure {
+  options = arguments.read<Options>() catch e { return cli.report(e) }
+  (run(options) catch cli.Error(e) { return cli.report(e) }) catch failure {
     (exit_code, message): (u8, Text) = match failure {
       :bad_scales(text) => (1, text)
       :bad_argument(text) => (2, text)

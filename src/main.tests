@@ -746,6 +746,7 @@ const number_places = [
   "convert -- N UK UK",
   "foot Nin --scales scales.txt",
   "foot Nin 26cm",
+  "foot 26cm Nin -s missing",
   "foot 26cm Nin --girth=240mm",
   "foot 26cm -g Nin",
   "foot 1mm 2mm Nin",
@@ -763,6 +764,20 @@ test "a fraction sign gets the same answer as a slash, wherever it is" with scen
           == run_command(command.replace("N", "'{start}{twenty_fourths}/24'"))
       }
     }
+  })
+}
+
+test "any other argument that starts with -½ is taken as it was typed" with scenarios {
+  scales: List<Text> = [mm_scale("-½", "250") + "widths 250 = -½: 230; - ½: 240"]
+  with_tool(() => {
+    expect run_on(scales, "convert 250 -½ -½ --width -½ -s scales.txt").stdout.ends_with("  -½\n")
+    expect run_command("convert --width='- ½' -- 250 -½ -½").stdout.ends_with("  - ½\n")
+    expect run_command("foot -½x").stderr.ends_with("but it's '-½x'\n")
+    expect run_command("-½") == refusal(2, "unknown option \"-½\" (see --help)")
+    expect run_command("foot 26cm -s -½") == refusal(
+      2,
+      "--scales: for a file whose name looks like an option, write ./NAME (see --help)",
+    )
   })
 }
 

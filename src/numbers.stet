@@ -57,6 +57,10 @@ pub fn parse(text: Str) -> Fraction? {
   Fraction(0).minus(try parse_unsigned(magnitude))
 }
 
+pub fn starts_with_fraction_sign(text: Str) -> Bool {
+  fraction_signs.any(((sign, _)) => text.starts_with(sign))
+}
+
 // Whether the text is a number such as "17/2" or "-1/2", with no whole number before its fraction.
 pub fn is_bare_ratio(text: Str) -> Bool {
   text.has('/') and parse_ratio(text.trim().trim_prefix("-").trim()) is not none

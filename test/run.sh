@@ -67,6 +67,17 @@ expect_line 'Many 253 253 W141'
 expect_line 'Many 1000000000000 1000000000000 W1'
 grep -q '^Girth: 333333333351 mm ' out
 
+# The limits have to find the file of --scales beside a number that looks like an option. Only the
+# built program shows whether they do.
+printf '[A]\nunit = mm\nstart = size 0 at 200\nstep = 24\ntoe room = 0\nsizes = -1 to 1 by 1/24\n' > low.txt
+for sign in ½ ⅓ ⅔ ¼ ¾ ⅙ ⅚ ⅛ ⅜ ⅝ ⅞; do
+  "$PROGRAM" convert -g240mm --scales low.txt -- "-$sign" A A > expected
+  "$PROGRAM" convert "-$sign" A A -g240mm --scales low.txt > out
+  cmp expected out
+  "$PROGRAM" -slow.txt convert "-$sign" A A --girth 240mm > out
+  cmp expected out
+done
+
 code=0
 "$PROGRAM" foot 26cm --scales missing > out 2> err || code=$?
 [ "$code" = 1 ]
