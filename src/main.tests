@@ -781,6 +781,33 @@ test "any other argument that starts with -½ is taken as it was typed" with sce
   })
 }
 
+test "Turkish names ignore case, and are printed as the file has them" with scenarios {
+  scales: List<Text> = [
+    uk_with_sizes("1 to 13 by 1/2").replace("UK", "İngiliz"),
+    eu_scale("36 to 44").replace("EU", "Kadın"),
+  ]
+  expected = """
+    From: Kadın 40
+    Foot length: 253 1/3 mm (9 371/381 in)
+
+    Scale    Size  Exact size  Width
+    İngiliz  7     6 117/127   none: this scale has no width table
+
+    """
+  with_tool(() => {
+    expect run_on(scales, "convert 40 KADIN ingiliz") == CommandResult { stdout: expected }
+  })
+}
+
+test "labels and keys still tell the Turkish letters apart" with scenarios {
+  with_tool(() => {
+    expect run_on(uk_with_fittings("ı: 9; I: 9 1/4; İ: 9 1/2"), "convert 8 UK UK --width i")
+      == refusal(2, "UK 8 has no width 'i'. It has: ı; I; İ")
+    expect run_on([graded_uk.replace("unit", each("UNİT", "unıt"))], "foot 26cm").stderr
+      .starts_with("lasts: scales.txt:2: unknown key")
+  })
+}
+
 // The model has no fractions. It counts sizes in halves, and lengths in ticks of 1/240 mm, and it
 // looks at every size on offer.
 const ticks_per_mm = 240
