@@ -808,6 +808,36 @@ test "labels and keys still tell the Turkish letters apart" with scenarios {
   })
 }
 
+// Each word is a way to write its line's letter.
+const spellings = [
+  "i I ı İ I\u{307} i\u{307}",
+  "î Î ı\u{302} İ\u{302}",
+  "ị İ\u{323}",
+  "z Z",
+  "ż Z\u{307}",
+]
+
+test "two names are one just when they have the same letters" with scenarios {
+  letter = each(spellings)
+  name = "N-kN".replace("N", each(letter.words().list()))
+  with_tool(() => {
+    for other_letter in spellings {
+      for spelling in other_letter.words() {
+        other = "N-KN".replace("N", spelling)
+        found = run_on([mm_scale(name, "250")], "convert 250 {other} {other}")
+        both = run_on([mm_scale(name, "250"), mm_scale(other, "250")], "convert 250 {other}")
+        if other_letter == letter {
+          expect found.stdout.starts_with("From: {name} 250\n")
+          expect both == refusal(1, "scales.txt:8: there's already a scale named {other}")
+        } else {
+          expect found == refusal(2, "there's no scale named '{other}'. The file has: {name}")
+          expect both.stdout.starts_with("From: {other} 250\n")
+        }
+      }
+    }
+  })
+}
+
 // The model has no fractions. It counts sizes in halves, and lengths in ticks of 1/240 mm, and it
 // looks at every size on offer.
 const ticks_per_mm = 240

@@ -261,6 +261,10 @@ fn Reading.add_scale(edit self, block: Block) {
   }
 }
 
+fn letters_of(name: Str) -> Text {
+  unicode.name_key(unicode.nfc(name).replace("İ", "i").replace("ı", "i"))
+}
+
 const other_breaks = ["\r", "\u{b}", "\u{c}", "\u{85}", "\u{2028}", "\u{2029}"]
 
 pub fn read_file(text: Str) -> Reading {
@@ -272,7 +276,7 @@ pub fn read_file(text: Str) -> Reading {
       reading.bad_lines.push(at + 1)
     } else if content.starts_with("[") and content.ends_with("]") {
       name = content[1..content.size - 1].trim()
-      is_taken = blocks.any(block => unicode.name_key(block.name) == unicode.name_key(name))
+      is_taken = blocks.any(block => letters_of(block.name) == letters_of(name))
       if name.is_empty() or is_taken { reading.bad_lines.push(at + 1) }
       blocks.push(Block { number: at + 1, name })
     } else if content.find('=') is some(equals) and not blocks.is_empty() {
