@@ -58,6 +58,7 @@
   mistake, even in a comment.
 - Scale names and keys ignore case, and two scales can't share a name. Labels keep their case, so
   `E` and `e` are two widths. It never matters whether an accent is one character or two.
+- In a scale's name, a dot above an i never counts, even if it's typed as a separate character.
 - Invisible characters in names and labels count, so a name that ends in a zero-width space differs
   from the one without it.
 - Measurements and steps have to be above 0. Toe room may be 0, but no length may be negative.

@@ -85,6 +85,9 @@ The first five keys are each needed once, and there may be any number of `widths
 one size or a range of them, and gives each label's girths. A range includes both its ends. A length
 is in the scale's unit unless it has its own. A unit at just one end of a range is for both ends.
 
+A scale's name ignores case, and counts `I`, `i`, `İ` and `ı` as one letter. So `KADIN` finds `[Kadın]`,
+and a file can't have both. A name is printed as the file has it.
+
 A label may be `E`, `4E`, `7`, `F 1/2` or `extra wide`. It can't have `=` in it, or a number between
 two other words, since that's how a row looks when it has lost some of its punctuation. So write
 `Width 6½`, and not `Width 6 1/2`.

@@ -9,7 +9,7 @@ import ./numbers
 import ./pair { Pair }
 import ./ratio
 import ./report { Foot }
-import ./scale { Scale }
+import ./scale { Scale, name_key }
 import ./scale_file
 import ./sections { with_plain_spaces }
 
@@ -75,8 +75,8 @@ fn read_pair(left: Str, right: Str) -> Pair {
 }
 
 fn find_scale(scales: [Scale], name: Str) -> Scale {
-  key = unicode.name_key(with_plain_spaces(name))
-  scales.first_where(scale => unicode.name_key(scale.name) == key) else {
+  key = name_key(with_plain_spaces(name))
+  scales.first_where(scale => name_key(scale.name) == key) else {
     names = scales.map(scale => scale.name).join(", ")
     fail Failure.bad_argument("there's no scale named '{name}'. The file has: {names}")
   }

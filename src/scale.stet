@@ -1,4 +1,5 @@
 // A sizing scale, which ties size numbers to the lengths of feet.
+import unicode
 import ./fittings { Fittings }
 import ./fraction { Fraction, at_most }
 import ./length { Length }
@@ -20,6 +21,19 @@ pub data Scale {
   bands: List<Band>,
   fittings: Fittings? = none,  // These are for the sizes that no band covers.
 } where step.mm.is_positive()
+
+// Two names are one if they have the same key. Turkish pairs I with ı and İ with i, so ignoring
+// case in any language makes all four one letter. Unicode's own key has İ as an i with a second
+// dot.
+pub fn name_key(name: Str) -> Text {
+  folded = unicode.nfd(unicode.name_key(name)).replace("ı", "i")
+  var key = ""
+  for letter in unicode.graphemes(folded) {
+    if letter.starts_with("i") { key.add(letter.replace("\u{307}", "")) } else { key.add(letter) }
+  }
+
+  key
+}
 
 // The last grows by a step for each size past the start, and the foot is that less the toe room.
 pub spec fn Scale.foot_mm(self, size: Ratio) -> Ratio {

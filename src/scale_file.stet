@@ -5,7 +5,7 @@ import ./fraction { Fraction }
 import ./length { Length, Unit, split_unit }
 import ./numbers
 import ./runs { Run }
-import ./scale { Scale }
+import ./scale { Scale, name_key }
 import ./sections { Entry, Mistake, Section }
 import ./sizes { Sizes }
 import ./widths { Band, Span }
@@ -367,7 +367,7 @@ pub fn parse(text: Str) -> List<Scale> {
     invariant scales.size == done
       and every at, scale in scales { is_all_read(found_sections[at], scale) }
 
-    if not names.add(unicode.name_key(section.name)) {
+    if not names.add(name_key(section.name)) {
       fail Mistake { line: section.line, message: "there's already a scale named {section.name}" }
     }
 
