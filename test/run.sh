@@ -67,6 +67,14 @@ expect_line 'Many 253 253 W141'
 expect_line 'Many 1000000000000 1000000000000 W1'
 grep -q '^Girth: 333333333351 mm ' out
 
+# One girth in another unit, among all of those, has the line refused.
+sed 's/W1: 101$/W1: 10.1 cm/' many.txt > mixed.txt
+code=0
+"$PROGRAM" foot 253mm --girth 241.5mm --scales mixed.txt > out 2> err || code=$?
+[ "$code" = 1 ]
+[ ! -s out ]
+grep -q 'mixed.txt:8: a girth with no unit' err
+
 # The limits have to find the file of --scales beside a number that looks like an option. Only the
 # built program shows whether they do.
 printf '[A]\nunit = mm\nstart = size 0 at 200\nstep = 24\ntoe room = 0\nsizes = -1 to 1 by 1/24\n' > low.txt
