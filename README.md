@@ -127,6 +127,16 @@ A `widths` or `fittings` line is refused, with its number and how to write it, i
   and the command's arguments may have any fraction.
 - **A full-width `：`, `；` or `＝` in a label,** as in `F：9¼； G: 9½`. Retype it as `:`, `;` or `=`.
 
+These slips leave a valid file, so they still can't be noticed, and may give you a wrong size or width
+with no warning. Check for them yourself:
+
+- A range whose ends are in different units, with just one written. `9 to 240 mm` starts at 9 mm.
+- A whole line in the wrong unit, such as `E: 229; F: 235` on a scale in inches, or a wrong unit in a
+  line where every cell has its own.
+- A lost space in any other line. `step = 62/3` is 20 2/3, and not 6 2/3.
+- Lost punctuation that leaves a valid label. `E230 F: 240` and `F 9¼,G: 9½` are each one width.
+- A wrong digit, or a decimal point that's lost.
+
 ## What's proved, and what's tested
 
 These are proved, for fractions of any size, whenever the program gives an answer. The proofs start
@@ -164,6 +174,7 @@ Widths:
 - A girth gets no fitting just when it's in a gap, or out of the reach of the narrowest or the widest.
 - When a size gets no width, the reason is the true one: no table, no row for the size, no girth, a
   girth that's below, above or between the size's widths, or several labels, with none left out.
+- The check for mixed units finds girths far apart just when one of them is more than twice another.
 
 Conversions:
 
@@ -191,8 +202,9 @@ These jobs are only tested:
   proved, but not that the reader runs it.
 - Refusing two fittings with one label, matching the label of `--width` however it's typed, and
   listing a size's labels when `--width` names one that it doesn't have.
-- Noticing that a row of widths has lost some of its punctuation. A slip that leaves a valid row
-  can't be noticed: `E230 F: 240` is one label and its girth.
+- Noticing that a row of widths has lost some of its punctuation, and refusing the slips in a pasted
+  chart. For mixed units only the comparison is proved, and not which lines and girths it's given.
+- That a fraction sign in a command gets the same answer as a slash, and which names count as one.
 - Finding the scales that a command names, and putting each size, warning and width in its place in
   the table. So it's only tested that each foot of a pair gets its warning, and that swapping the feet
   keeps the widths. Both commands are compared with a model on generated scales, with pairs both ways

@@ -1,5 +1,8 @@
 # Reviews
 
+These describe the program at the commits that they name. The bug and the questions in the first two
+have since been settled, and README.md gives today's rules.
+
 ## 2027-01-06, at bbc404a
 
 No wrong size, tie, warning or width was found. There's one small bug, in reading arguments.
