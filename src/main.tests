@@ -1,10 +1,9 @@
 // These tests run the real main on a simulated machine, with the scales that come with it.
 import server/scenarios { CommandResult, run_command, write_file }
-import ./fraction { Fraction }
 
 const shipped: Str = embed "../scales.txt"
 
-fn with_tool(scene: fn()) {
+pub fn with_tool(scene: fn()) {
   scenarios.run(main, autostart: false, files: [("scales.txt", shipped)], scene)
 }
 
@@ -205,7 +204,7 @@ fn mm_scale(name: Str, sizes: Str) -> Text {
   "[{name}]\nunit = mm\nstart = size 0 at 0\nstep = 1\ntoe room = 0\nsizes = {sizes}\n"
 }
 
-fn run_on(scales: [Text], command: Str) -> CommandResult {
+pub fn run_on(scales: [Text], command: Str) -> CommandResult {
   write_file("scales.txt", scales.join("\n"))
   run_command(command)
 }
@@ -835,226 +834,5 @@ test "two names are one just when they have the same letters" with scenarios {
         }
       }
     }
-  })
-}
-
-// The model has no fractions. It counts sizes in halves, and lengths in ticks of 1/240 mm, and it
-// looks at every size on offer.
-const ticks_per_mm = 240
-const five_mm = 5 * ticks_per_mm
-
-table ModelUnit | ticks_per_twelfth: Int {
-  mm            | 20
-  cm            | 200
-  inch          | 508
-}
-
-type Small = Int where 0 <= it <= 12
-
-data ModelScale {
-  unit: ModelUnit,
-  first_size: Small,
-  start_offset: Small,
-  last_offset: Small,
-  step_offset: Small,
-  room_twelfths: Small,
-  extra_sizes: Small,
-  has_halves: Bool,
-}
-
-// The offsets keep each scale near a real one, so that two of them often overlap.
-fn ModelScale.twelfths(self, about_mm: Int, offset: Int) -> Int {
-  about_mm * ticks_per_mm / @unit.ticks_per_twelfth + offset
-}
-
-fn ModelScale.start_halves(self) -> Int { 2 * @first_size + @start_offset }
-fn ModelScale.last_twelfths(self) -> Int { @twelfths(260, @last_offset) }
-fn ModelScale.step_twelfths(self) -> Int { @twelfths(5, @step_offset) }
-
-fn ModelScale.interval(self) -> Int {
-  if @has_halves { 1 } else { 2 }
-}
-
-fn ModelScale.offered(self) -> List<Int> {
-  List.filled_by(@extra_sizes + 1, at => 2 * (@first_size + 1) + at * @interval())
-}
-
-fn ModelScale.foot_ticks(self, halves: Int) -> Int {
-  growth = (halves - @start_halves()) * @step_twelfths()
-  (2 * (@last_twelfths() - @room_twelfths) + growth) * @unit.ticks_per_twelfth / 2
-}
-
-fn ModelScale.half_gap_ticks(self) -> Int { (@foot_ticks(@interval()) - @foot_ticks(0)) / 2 }
-
-fn ModelScale.reach_ticks(self) -> Int {
-  if @extra_sizes == 0 { five_mm } else { min(@half_gap_ticks(), five_mm) }
-}
-
-fn with_whole(top: Int, bottom: Int) -> Text { "{top / bottom} {top % bottom}/{bottom}" }
-
-// Each size has a width of its own for a girth of 240 mm, so a width from the wrong row would show.
-fn ModelScale.text(self, name: Str) -> Text {
-  offered = @offered()
-  rows = offered.map(halves => "widths {with_whole(halves, 2)} = {name}{halves}: 24 cm\n")
-  """
-    [{name}]
-    unit = {if @unit is :inch { "in" } else { @unit.name }}
-    start = size {@start_halves()}/2 at {@last_twelfths()}/12
-    step = {@step_twelfths()}/12
-    toe room = {@room_twelfths}/12
-    sizes = {offered[0]}/2 to {offered[offered.size - 1]}/2 by {@interval()}/2
-    {rows.join("")}
-    """
-}
-
-fn size_text(halves: Int) -> Text {
-  if halves % 2 == 0 { "{halves / 2}" } else { "{halves / 2} 1/2" }
-}
-
-// Returns the scale, the size and the width of each row that this foot should get, alone or in a
-// pair with a `shorter` one, which has a side and a length.
-fn ModelScale.rows(self, name: Str, foot: Int, shorter: (Text, Int)? = none) -> List<Text> {
-  offered = @offered()
-  (smallest, largest) = (offered[0], offered[offered.size - 1])
-  if foot < @foot_ticks(smallest) - @reach_ticks() {
-    return ["{name}|too short: sizes start at {size_text(smallest)}|none: no size fits"]
-  }
-
-  if foot > @foot_ticks(largest) + @reach_ticks() {
-    return ["{name}|too long: sizes end at {size_text(largest)}|none: no size fits"]
-  }
-
-  if shorter is some((side, ticks)) and ticks < @foot_ticks(smallest) - five_mm {
-    reason = "too short: sizes start at {size_text(smallest)} (the {side} foot)"
-    return ["{name}|{reason}|none: no size fits"]
-  }
-
-  least = offered.map(halves => (@foot_ticks(halves) - foot).abs()).min()
-  nearest = offered.filter(halves => (@foot_ticks(halves) - foot).abs() == least)
-  nearest.map(halves => {
-    notes = mark(nearest.size > 1, @foot_ticks(halves), foot, shorter)
-    "{name}|{size_text(halves)}{notes}|{name}{halves}"
-  })
-}
-
-// The warning for a size that's made for a foot `excess` ticks longer than the one that gets it.
-fn warning(excess: Int) -> Text? {
-  if excess.abs() <= five_mm { return none }
-  way = if excess > 0 { "big" } else { "small" }
-  "{length_of(excess.abs()).text_in(:millimeter)} too {way}"
-}
-
-// What follows a size that's made for a foot of `made_for` ticks.
-fn mark(is_tie: Bool, made_for: Int, foot: Int, shorter: (Text, Int)?) -> Text {
-  var notes: List<Text> = if is_tie { ["tie"] } else { [] }
-  if warning(made_for - foot) is some(note) { notes.push(note) }
-  if shorter is some((side, ticks)) and warning(made_for - ticks) is some(note) {
-    notes.push("{note} for the {side} foot")
-  }
-
-  if notes.is_empty() { "" } else { " ({notes.join(", ")})" }
-}
-
-// Runs a command, and returns the same columns of what it prints, having checked the foot.
-fn printed_rows(command: Str, foot: Int) -> List<Text> {
-  ended = run_command("{command} --girth 240mm --scales mine")
-  expect ended.exit_code == 0 and ended.stderr == ""
-  (heading, some(rest)) = ended.stdout.cut_text("\n\n") else panic("a blank line ends the heading")
-  expect heading.contains("Foot length: {length_of(foot).text_in(:millimeter)} (")
-  without_exact_sizes(rest)
-}
-
-fn without_exact_sizes(printed_table: Str) -> List<Text> {
-  printed_table.lines()[1..].map(line => {
-    cells = line.split_text("  ").filter(cell => not cell.is_empty()).map(cell => cell.trim())
-    "{cells[0]}|{cells[1]}|{cells[3]}"
-  })
-}
-
-fn length_of(ticks: Int) -> Length { Length { mm: Fraction(ticks, ticks_per_mm) } }
-
-test "a conversion matches the model" (a: ModelScale, b: ModelScale, pick: Small) with scenarios {
-  halves = a.offered()[pick % a.offered().size]
-  foot = a.foot_ticks(halves)
-  with_tool(() => {
-    write_file("mine", a.text("A") + b.text("B"))
-    expect printed_rows(each("convert {halves}/2 A", "convert {halves}/2 A B"), foot)
-      == b.rows("B", foot)
-    expect printed_rows("convert {halves}/2 A A", foot) == ["A|{size_text(halves)}|A{halves}"]
-  })
-}
-
-test "a foot near a midpoint, or 5 mm from a size, matches the model" (
-  a: ModelScale,
-  b: ModelScale,
-  pick: Small,
-) with scenarios {
-  offset = each(-1, 1) * each(a.half_gap_ticks(), five_mm)
-  edge = a.foot_ticks(a.offered()[pick % a.offered().size]) + offset
-  with_tool(() => {
-    write_file("mine", a.text("A") + b.text("B"))
-    for foot in edge - 1..=edge + 1 {
-      expect printed_rows("foot {foot}/{ticks_per_mm}mm", foot)
-        == a.rows("A", foot) + b.rows("B", foot)
-    }
-  })
-}
-
-// Sizes a pair, and returns the rows as `printed_rows` does, having checked whom they're for.
-fn printed_pair_rows(left: Int, right: Int, longer_side: Str) -> List<Text> {
-  ended = run_command("foot {left}/{ticks_per_mm}mm {right}/{10 * ticks_per_mm}cm -g 240mm -s mine")
-  expect ended.exit_code == 0 and ended.stderr == ""
-  (heading, some(rest)) = ended.stdout.cut_text("\n\n") else panic("a blank line ends the heading")
-  expect heading.lines()[2] == "Sized for: the {longer_side} foot"
-  without_exact_sizes(rest)
-}
-
-test "a pair matches the model, either way round" (a: ModelScale, b: ModelScale, pick: Small)
-    with scenarios {
-  made_for = a.foot_ticks(a.offered()[pick % a.offered().size])
-  longer = made_for + a.half_gap_ticks() + each(0, 1)
-
-  // The shorter foot is just under the longer, or 5 mm under a size, or 5 mm under the scale.
-  edge = each(longer - 1, made_for - five_mm, a.foot_ticks(a.offered()[0]) - five_mm)
-  with_tool(() => {
-    write_file("mine", a.text("A") + b.text("B"))
-    for shorter in edge - 1..=edge {
-      expect printed_pair_rows(shorter, longer, "right")
-        == a.rows("A", longer, ("left", shorter)) + b.rows("B", longer, ("left", shorter))
-      expect printed_pair_rows(longer, shorter, "left")
-        == a.rows("A", longer, ("right", shorter)) + b.rows("B", longer, ("right", shorter))
-    }
-  })
-}
-
-// A scale with three fittings in place of its rows. Girths are in twelfths of the scale's unit.
-data GradedModel { scale: ModelScale, base_halves: Small, step_offset: Small, gap_offset: Small }
-
-fn GradedModel.step(self) -> Int { 1 + @step_offset / 4 }
-fn GradedModel.girth(self, at: Int) -> Int { @scale.twelfths(240, at * (1 + @gap_offset)) }
-
-fn GradedModel.girth_ticks(self, at: Int, halves: Int) -> Int {
-  (2 * @girth(at) + (halves - @base_halves) * @step()) * @scale.unit.ticks_per_twelfth / 2
-}
-
-fn GradedModel.text(self, name: Str) -> Text {
-  cells = [1, 2, 0].map(at => "W{at}: {with_whole(@girth(at), 12)}").join("; ")
-  @scale.text(name).cut_text("widths").0
-    + "fittings {with_whole(@base_halves, 2)} = {cells}\ngirth step = {@step()}/12\n"
-}
-
-test "a width converts as its girth does, and to itself on its own scale" (
-  a: GradedModel,
-  b: GradedModel,
-  pick: Small,
-) with scenarios {
-  halves = a.scale.offered()[pick % a.scale.offered().size]
-  at = each(0..3)
-  with_tool(() => {
-    by_width = run_on([a.text("A"), b.text("B")], "convert {halves}/2 A --width W{at}")
-    by_girth = run_command("convert {halves}/2 A -g {a.girth_ticks(at, halves)}/{ticks_per_mm}mm")
-    (origin, some(rest)) = by_girth.stdout.cut('\n') else panic("a conversion has several lines")
-    expect by_width == CommandResult { stdout: "{origin}, width W{at}\n{rest}" }
-    expect run_command("convert {halves}/2 A A --width W{at}").stdout.ends_with("  W{at}\n")
   })
 }
