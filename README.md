@@ -197,7 +197,7 @@ These jobs are only tested:
 
 - Reading the arguments and the file: numbers, units, labels and comments, which scale a line belongs
   to, accepting a valid file, and the line that's blamed for a mistake. Over 11,000 slips in a sample
-  file, and generated damage, are compared with a second reader in `src/model_reader.tests`.
+  file, and generated damage, are compared with a second reader in `src/tests/model_reader.tests`.
 - Refusing a file in which a fitting's girth isn't above 0 in some size on offer. The check itself is
   proved, but not that the reader runs it.
 - Refusing two fittings with one label, matching the label of `--width` however it's typed, and

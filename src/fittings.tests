@@ -1,4 +1,4 @@
-fn mm(amount: Int, parts: Int = 1) -> Length { Length { mm: Fraction(amount, parts) } }
+import ./tests/values { mm }
 
 // These girths are for size 8, and grow by 6 mm a size.
 fn graded(girths: [(Int, Text)]) -> Fittings {

@@ -1,4 +1,5 @@
 import ./scale_file
+import ./tests/values { mm }
 
 // A size here is the foot's length in centimeters.
 const chart = """
@@ -12,8 +13,6 @@ const chart = """
   widths 25 1/2 = E: 23 to 24
   """
 
-fn mm(amount: Int) -> Length { Length { mm: Fraction(amount) } }
-
 // Returns the rows below the header, with a bar between cells.
 fn rows(length: Length, girth: Length? = none) -> List<Text> {
   scale = scale_file.parse(chart)[0]
@@ -23,8 +22,7 @@ fn rows(length: Length, girth: Length? = none) -> List<Text> {
 expect rows(mm(251), mm(235)) == ["A|25|25 1/10|F"]
 
 test "each size of a tie gets its own width" {
-  expect rows(Length { mm: Fraction(505, 2) }, mm(235))
-    == ["A|25 (tie)|25 1/4|F", "A|25 1/2 (tie)|25 1/4|E"]
+  expect rows(mm(505, 2), mm(235)) == ["A|25 (tie)|25 1/4|F", "A|25 1/2 (tie)|25 1/4|E"]
 }
 
 test "without a width, the size is still given, and so is the reason" {

@@ -1,4 +1,4 @@
-import ./runs { Run }
+import ./tests/values { run }
 
 fn inches(numerator: Int, denominator: Int) -> Length {
   Length(Fraction(numerator, denominator), :inch)
@@ -6,14 +6,13 @@ fn inches(numerator: Int, denominator: Int) -> Length {
 
 // The English adult scale, on which the size is three times the foot in inches, less 23.
 fn english() -> Scale {
-  run = Run.of(Fraction(1), Fraction(15), Fraction(1, 2)) else panic("the run is valid")
   Scale {
     name: "UK",
     start_size: Fraction(1),
     start_last: inches(26, 3),
     step: inches(1, 3),
     toe_room: inches(2, 3),
-    sizes: Sizes { runs: [run] },
+    sizes: Sizes { runs: [run(Fraction(1), Fraction(15), Fraction(1, 2))] },
     bands: [],
   }
 }

@@ -1,4 +1,5 @@
-import ./model_reader
+import ./tests/model_reader
+import ./tests/values { mm, run }
 
 const valid = """
   [UK]
@@ -10,23 +11,23 @@ const valid = """
   widths 8 to 8½ = F: 9 to 9.5; extra wide: 250 to 260 mm
   """
 
-fn run(first: Int, last: Int, interval: Fraction) -> Run {
-  Run.of(Fraction(first), Fraction(last), interval) else panic("the test's run is valid")
-}
-
 fn band(low_mm: Fraction, high_mm: Fraction, label: Str) -> Band {
   row = Span { low: Fraction(8), high: Fraction(17, 2) }
   Band { sizes: row, girths_mm: Span { low: low_mm, high: high_mm }, label }
 }
 
 test "every part of a scale is read" {
-  runs: List<Run> = [run(3, 12, Fraction(1, 2)), run(13, 14, Fraction(1)), run(16, 16, Fraction(1))]
+  runs: List<Run> = [
+    run(Fraction(3), Fraction(12), Fraction(1, 2)),
+    run(Fraction(13), Fraction(14)),
+    run(Fraction(16), Fraction(16)),
+  ]
   expected = Scale {
     name: "UK",
     start_size: Fraction(0),
-    start_last: Length { mm: Fraction(635, 3) },
-    step: Length { mm: Fraction(127, 15) },
-    toe_room: Length { mm: Fraction(15) },
+    start_last: mm(635, 3),
+    step: mm(127, 15),
+    toe_room: mm(15),
     sizes: Sizes { runs },
     bands: [
       band(Fraction(2286, 10), Fraction(2413, 10), "F"),
@@ -51,28 +52,30 @@ fn outcome(text: Str) -> Text {
   "accepted"
 }
 
-// Returns the mistake that's reported after an edit of the valid file.
-fn after(before: Str, edited: Str) -> Text { outcome(valid.replace(before, edited)) }
+// Returns the mistake that's reported after an edit of a valid file.
+fn after(text: Str, before: Str, edited: Str) -> Text { outcome(text.replace(before, edited)) }
 
 test "each mistake is reported with its line" {
-  expect after("= in", "= ft") == "2: the unit has to be mm, cm or in"
-  expect after("size 0 at ", "").starts_with("3: expected a size and the length of its last")
-  expect after("step = 1/3", "") == "1: UK has no 'step' line"
-  expect after("step = 1/3", "step = 0") == "4: the step has to be above 0"
-  expect after("step = 1/3", "step = 1/3\nstep = 1") == "5: UK already has a 'step' line"
-  expect after("toe room", "toeroom").starts_with("5: unknown key 'toeroom'")
-  expect after("15 mm", "-15 mm") == "5: a length can't be negative"
-  expect after("15 mm", "1,5 cm")
+  expect after(valid, "= in", "= ft") == "2: the unit has to be mm, cm or in"
+  expect after(valid, "size 0 at ", "").starts_with("3: expected a size and the length of its last")
+  expect after(valid, "step = 1/3", "") == "1: UK has no 'step' line"
+  expect after(valid, "step = 1/3", "step = 0") == "4: the step has to be above 0"
+  expect after(valid, "step = 1/3", "step = 1/3\nstep = 1") == "5: UK already has a 'step' line"
+  expect after(valid, "toe room", "toeroom").starts_with("5: unknown key 'toeroom'")
+  expect after(valid, "15 mm", "-15 mm") == "5: a length can't be negative"
+  expect after(valid, "15 mm", "1,5 cm")
     == "5: expected a length such as 8 1/3 or 15 mm, but found '1,5 cm'"
-  expect after("by 1/2", "by 2") == "6: counting from 3 by 2 doesn't land on 12"
-  expect after("by 1/2", "by 0") == "6: counting from 3 by 0 doesn't land on 12"
-  expect after("13 to 14", "14 to 13") == "6: a range has to go from low to high"
-  expect after("; 16", ", 16") == "6: expected a number such as 8, 8.5 or 8 1/2, but found '14, 16'"
-  expect after("9 to 9.5", "9.5 to 9") == "7: a range has to go from low to high"
-  expect after("F:", each("F", ":")).starts_with("7: expected a label and its girths")
-  expect after("F:", each("E 8-9, F:", "E 230mm F:", "E ½ F:")).contains("has a number inside it")
-  expect after("= F:", "== F:").starts_with("7: a label can't have '=' in it")
-  expect after("260 mm", "260 mm\n[uk]") == "8: there's already a scale named uk"
+  expect after(valid, "by 1/2", "by 2") == "6: counting from 3 by 2 doesn't land on 12"
+  expect after(valid, "by 1/2", "by 0") == "6: counting from 3 by 0 doesn't land on 12"
+  expect after(valid, "13 to 14", "14 to 13") == "6: a range has to go from low to high"
+  expect after(valid, "; 16", ", 16")
+    == "6: expected a number such as 8, 8.5 or 8 1/2, but found '14, 16'"
+  expect after(valid, "9 to 9.5", "9.5 to 9") == "7: a range has to go from low to high"
+  expect after(valid, "F:", each("F", ":")).starts_with("7: expected a label and its girths")
+  expect after(valid, "F:", each("E 8-9, F:", "E 230mm F:", "E ½ F:"))
+    .contains("has a number inside it")
+  expect after(valid, "= F:", "== F:").starts_with("7: a label can't have '=' in it")
+  expect after(valid, "260 mm", "260 mm\n[uk]") == "8: there's already a scale named uk"
 }
 
 const graded = valid + "\nfittings 2½ = F: 9 1/4; extra wide: 25 cm; E: 9\ngirth step = 1/4"
@@ -83,56 +86,53 @@ test "fittings are read in any order, and needn't be for a size on offer" {
     (Fraction(23495, 100), "F"),
     (Fraction(250), "extra wide"),
   ]
-  step = Length { mm: Fraction(635, 100) }
+  step = mm(635, 100)
   expected = Fittings { base_size: Fraction(5, 2), labels: Map.of_pairs(labels), step }
   expect parse(graded) == [Scale { ..parse(valid)[0], fittings: expected }]
 }
 
-fn after_in_graded(before: Str, edited: Str) -> Text { outcome(graded.replace(before, edited)) }
-
 test "the two lines of fittings come together, and each once" {
-  expect after_in_graded("girth step", "#") == "8: UK has no 'girth step' line to go with this one"
-  expect after_in_graded("fittings", "#") == "9: UK has no 'fittings' line to go with this one"
+  expect after(graded, "girth step", "#") == "8: UK has no 'girth step' line to go with this one"
+  expect after(graded, "fittings", "#") == "9: UK has no 'fittings' line to go with this one"
   expect outcome(graded + "\nfittings {each("2½", "9")} = G: 10")
     == "10: UK already has a 'fittings' line"
   expect outcome(graded + "\ngirth step = 1/4") == "10: UK already has a 'girth step' line"
-  expect after_in_graded("fittings 2½", "fittings")
+  expect after(graded, "fittings 2½", "fittings")
     == "8: unknown key 'fittings': expected unit, start, step, toe room, sizes, widths SIZE, "
       + "fittings SIZE or girth step"
 }
 
 test "fittings have no ranges" {
-  expect after_in_graded("2½", "2 to 3")
+  expect after(graded, "2½", "2 to 3")
     == "8: expected a number such as 8, 8.5 or 8 1/2, but found '2 to 3'"
-  expect after_in_graded("E: 9", "E: 9 to 9")
+  expect after(graded, "E: 9", "E: 9 to 9")
     == "8: expected a length such as 8 1/3 or 15 mm, but found '9 to 9'"
-  expect after_in_graded("= 1/4", "= 1/4 to 1/2")
+  expect after(graded, "= 1/4", "= 1/4 to 1/2")
     == "9: expected a length such as 8 1/3 or 15 mm, but found '1/4 to 1/2'"
 }
 
 test "each fitting has a label and a girth of its own" {
-  expect after_in_graded("E:", "F:") == "8: there's already a fitting named F"
-  expect after_in_graded("E:", "\u{e8}: 8; e\u{300}:")
-    == "8: there's already a fitting named \u{e8}"
-  expect after_in_graded("E:", "f:") == "accepted"
-  expect after_in_graded("25 cm", "228.6 mm") == "8: extra wide and E have the same girth"
-  expect after_in_graded("E: 9", each("E 9", ": 9", ""))
+  expect after(graded, "E:", "F:") == "8: there's already a fitting named F"
+  expect after(graded, "E:", "\u{e8}: 8; e\u{300}:") == "8: there's already a fitting named \u{e8}"
+  expect after(graded, "E:", "f:") == "accepted"
+  expect after(graded, "25 cm", "228.6 mm") == "8: extra wide and E have the same girth"
+  expect after(graded, "E: 9", each("E 9", ": 9", ""))
     == "8: expected a label and its one girth, as in 'E: 230'"
-  expect after_in_graded("wide: 25 cm;", "wide 25 cm,").contains("has a number inside it")
+  expect after(graded, "wide: 25 cm;", "wide 25 cm,").contains("has a number inside it")
 }
 
 test "a fitting's girth and the girth step are above 0" {
-  expect after_in_graded("E: 9", "E: 0") == "8: the girth of E has to be above 0"
-  expect after_in_graded("E: 9", "E: -9") == "8: a length can't be negative"
-  expect after_in_graded("= 1/4", "= 0") == "9: the girth step has to be above 0"
-  expect after_in_graded("= 1/4", "= -1/4") == "9: a length can't be negative"
+  expect after(graded, "E: 9", "E: 0") == "8: the girth of E has to be above 0"
+  expect after(graded, "E: 9", "E: -9") == "8: a length can't be negative"
+  expect after(graded, "= 1/4", "= 0") == "9: the girth step has to be above 0"
+  expect after(graded, "= 1/4", "= -1/4") == "9: a length can't be negative"
 }
 
 test "a fitting's girth is above 0 in every size on offer, even one that has a row" {
   // E loses a quarter of an inch for each size below 2 1/2, and so has no girth left at -33 1/2.
-  expect after_in_graded("; 16", "; -33.4") == "accepted"
-  expect after_in_graded("; 16", "; -33.5") == "8: the girth of E isn't above 0 in size -33 1/2"
-  expect after_in_graded("; 16", "; -34 to 0\nwidths -34 to 0 = E: 1")
+  expect after(graded, "; 16", "; -33.4") == "accepted"
+  expect after(graded, "; 16", "; -33.5") == "8: the girth of E isn't above 0 in size -33 1/2"
+  expect after(graded, "; 16", "; -34 to 0\nwidths -34 to 0 = E: 1")
     == "9: the girth of E isn't above 0 in size -34"
 }
 
@@ -301,8 +301,7 @@ test "a lost space never changes a table unnoticed" (whole: Inches, eighths: Eig
 test "a label is kept, unless it has a full-width mark anywhere in it" (drawn: ChartLabel) {
   label: Str = each(drawn.written, "E230 F", "F 9¼,G", "３Ｅ（幅広）")
   text = scale_with("{each("widths", "fittings")} 8 = A: 9; LABEL: 10")
-  expect parse(text.replace("LABEL", label))[0].girth_of(Fraction(8), label)
-    == :one(Length { mm: Fraction(254) })
+  expect parse(text.replace("LABEL", label))[0].girth_of(Fraction(8), label) == :one(mm(254))
 
   mark = each("：", "；", "＝")
   chars = label.char_list().map(char => "{char}")

@@ -1,13 +1,11 @@
-fn run(first: Fraction, last: Fraction, interval: Fraction) -> Run {
-  Run.of(first, last, interval) else panic("the test's run is valid")
-}
+import ./tests/values { run }
 
 const far = Fraction(100)  // With this `max_reach`, only its neighbor limits an end.
 
 // Half sizes from 3 to 12, and then whole sizes to 15.
 fn fit(exact: Fraction, max_reach: Fraction = far) -> Fit {
   halves = run(Fraction(3), Fraction(12), Fraction(1, 2))
-  Sizes { runs: [halves, run(Fraction(13), Fraction(15), Fraction(1))] }.fit(exact, max_reach)
+  Sizes { runs: [halves, run(Fraction(13), Fraction(15))] }.fit(exact, max_reach)
 }
 
 expect Run.of(Fraction(3), Fraction(25, 2), Fraction(1)) is none

@@ -1,5 +1,6 @@
+import ./tests/values { mm }
+
 fn span(low: Int, high: Int) -> Span { Span { low: Fraction(low), high: Fraction(high) } }
-fn girth(mm: Int) -> Length { Length { mm: Fraction(mm) } }
 
 fn chart() -> List<Band> {
   [
@@ -11,26 +12,26 @@ fn chart() -> List<Band> {
 }
 
 test "a width is named inside its range, with both ends included" {
-  expect look_up(chart(), Fraction(8), girth(each(250, 252, 255))) == :named("G")
-  expect look_up(chart(), Fraction(each(18, 19, 20), 2), girth(260)) == :named("F")
+  expect look_up(chart(), Fraction(8), mm(each(250, 252, 255))) == :named("G")
+  expect look_up(chart(), Fraction(each(18, 19, 20), 2), mm(260)) == :named("F")
 }
 
 test "each refusal has its own reason" {
-  expect look_up([], Fraction(8), girth(235)) == :no_table
+  expect look_up([], Fraction(8), mm(235)) == :no_table
   expect look_up([], Fraction(8), none) == :no_table
   expect look_up(chart(), Fraction(8), none) == :no_girth
-  expect look_up(chart(), Fraction(8), girth(229)) == :too_narrow
-  expect look_up(chart(), Fraction(8), girth(247)) == :between_widths
-  expect look_up(chart(), Fraction(8), girth(260)) == :too_wide
-  expect look_up(chart(), Fraction(8), girth(240)) == :ambiguous(["E", "F"])
+  expect look_up(chart(), Fraction(8), mm(229)) == :too_narrow
+  expect look_up(chart(), Fraction(8), mm(247)) == :between_widths
+  expect look_up(chart(), Fraction(8), mm(260)) == :too_wide
+  expect look_up(chart(), Fraction(8), mm(240)) == :ambiguous(["E", "F"])
 }
 
 test "a half size doesn't borrow the row of a neighbor" {
-  expect look_up(chart(), Fraction(17, 2), girth(235)) == :size_not_in_table
+  expect look_up(chart(), Fraction(17, 2), mm(235)) == :size_not_in_table
 }
 
 test "two cells that agree aren't ambiguous" {
-  expect look_up(chart() + chart(), Fraction(8), girth(235)) == :named("E")
+  expect look_up(chart() + chart(), Fraction(8), mm(235)) == :named("E")
 }
 
 // With so few values, generated cells often overlap, touch or leave a gap.
@@ -42,11 +43,11 @@ fn Cell.sizes(self) -> List<Int> { List.filled_by(@extra_sizes + 1, at => @size 
 fn Cell.girths(self) -> List<Int> { List.filled_by(@extra_girths + 1, at => 2 * @low + at) }
 
 // The model lists every size and girth of each cell.
-fn model(cells: [Cell], size: Int, mm: Int?) -> Width {
+fn model(cells: [Cell], size: Int, girth: Int?) -> Width {
   if cells.is_empty() { return :no_table }
   row = cells.filter(cell => cell.sizes().has(size))
   if row.is_empty() { return :size_not_in_table }
-  measured = mm else return :no_girth
+  measured = girth else return :no_girth
 
   var labels = List<Text>()
   for cell in row {
@@ -74,8 +75,8 @@ test "every size and girth of a small table matches the model" (generated: List<
   bands = bands_of(cells)
   for size in -1..=7 {
     expect look_up(bands, Fraction(size), none) == model(cells, size, none)
-    for mm in -1..=10 {
-      expect look_up(bands, Fraction(size), girth(mm)) == model(cells, size, mm)
+    for girth in -1..=10 {
+      expect look_up(bands, Fraction(size), mm(girth)) == model(cells, size, girth)
     }
   }
 }
@@ -88,7 +89,7 @@ test "a label has one girth only if that's all it covers in the size" (generated
       covered = Set.of(row.filter(cell => cell.label == label).flat_map(cell => cell.girths()))
       expected: Girth = match covered.keys() {
         [] => :no_such_width(Set.of(row.map(cell => Text(cell.label.name))).keys())
-        [mm] => :one(girth(mm))
+        [girth] => :one(mm(girth))
         else => :several
       }
 

@@ -3,13 +3,13 @@
 // number by its shape.
 import big { Integer }
 import unicode
-import ./fittings { Fittings }
-import ./fraction { Fraction }
-import ./length { Length }
-import ./runs { Run }
-import ./scale { Scale }
-import ./sizes { Sizes }
-import ./widths { Band, Span }
+import ../fittings { Fittings }
+import ../fraction { Fraction }
+import ../length { Length }
+import ../runs { Run }
+import ../scale { Scale }
+import ../sizes { Sizes }
+import ../widths { Band, Span }
 
 // The scales only count if there are no bad lines.
 pub data Reading { scales: List<Scale> = [], bad_lines: List<Int> = [] }
