@@ -136,6 +136,18 @@ test "a fitting's girth is above 0 in every size on offer, even one that has a r
     == "9: the girth of E isn't above 0 in size -34"
 }
 
+test "a scale's mistakes are found in the order of its keys, and not of its lines" {
+  var lines = graded.lines().map(line => Text(line))
+  for at in reverse 1..lines.size {
+    lines[at].add(" x")
+    expect outcome(lines.join("\n")).starts_with("{at + 1}: ")
+    upside_down = [lines[0]] + lines[1..].reversed()
+    expect outcome(upside_down.join("\n")).starts_with("{lines.size - at + 1}: ")
+  }
+
+  expect outcome(lines.join("\n") + "\nheel = 1").starts_with("10: unknown key 'heel'")
+}
+
 // Labels as charts have them. Some are numbers, or look like girths.
 table ChartLabel | written: Str {
   letter         | "E"
@@ -214,6 +226,23 @@ test "slips of punctuation never change a table unnoticed" (cells: [ChartCell; 4
 fn scale_with(line: Str, unit: Unit = :inch) -> Text {
   step = if line.starts_with("fittings") { "\ngirth step = 1/1000" } else { "" }
   valid.cut_text("widths").0.replace("= in", "= {unit.symbol}") + line + step
+}
+
+test "of two mistakes in a line, the same one is always reported" {
+  (line, found): (Str, Str) = each(
+    ("widths 9 to 1/2 = E", "'1/2' has no whole number"),
+    ("widths x = E", "expected a number"),
+    ("widths 8 = E: x to 1/2", "'1/2' has no whole number"),
+    ("widths 8 = E=: 9 to 8", "a range has to go from low to high"),
+    ("widths 8 = E=: 9; F", "a label can't have '='"),
+    ("widths 8 = E: 229; F: 235 mm; G", "expected a label and its girths"),
+    ("fittings 1/2 to 3 = E", "'1/2' has no whole number"),
+    ("fittings 8 = E=: 9 to 1/2", "'1/2' has no whole number"),
+    ("fittings 8 = E=: x", "a label can't have '='"),
+    ("fittings 8 = E: 9; E: 0", "the girth of E has to be above 0"),
+    ("fittings 8 = E: 9; E: 9; F", "there's already a fitting named E"),
+  )
+  expect outcome(scale_with(line)).starts_with("7: {found}")
 }
 
 // With so few girths, one is often just twice another.

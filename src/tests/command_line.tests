@@ -1,7 +1,7 @@
 // Reading the command line: its help, its measurements, and numbers that look like options.
 import server/scenarios { CommandResult, run_command, write_file }
 import ../main { refusal, run_on, with_tool }
-import ./samples { mm_scale, shipped, uk_scale }
+import ./samples { graded_uk, mm_scale, shipped, uk_scale }
 
 // Each place where a command has a number, which stands for N, among options of each form.
 const number_places = [
@@ -119,5 +119,49 @@ test "any other argument that starts with -½ is taken as it was typed" with sce
       2,
       "--scales: for a file whose name looks like an option, write ./NAME (see --help)",
     )
+  })
+}
+
+test "a number that starts with a minus and a sign may go with --scales" with scenarios {
+  scale = graded_uk().replace("1 to 13 by 1/2", "-½ to 13 by ½")
+  expected = """
+    From: UK -1/2, width F
+    Foot length: 190.5 mm (7 1/2 in)
+    Girth: 180.975 mm (7 1/8 in)
+
+    Scale  Size  Exact size  Width
+    UK     -1/2  -1/2        F
+
+    """
+  with_tool(() => {
+    write_file("charts/mine.txt", scale)
+    write_file("mine.txt", scale)
+    expect run_command("convert -½ UK UK --width F --scales charts/mine.txt")
+      == CommandResult { stdout: expected }
+    expect run_command("foot 26cm -¾in --scales mine.txt")
+      == refusal(2, "the right foot's length has to be above 0")
+    expect run_command("convert 8 UK UK --width f --scales mine.txt")
+      == refusal(2, "UK 8 has no width 'f'. It has: E; F; G")
+  })
+}
+
+test "the options are judged first, then the file, and then the operands" with scenarios {
+  scales: List<Text> = [mm_scale("Kadın", "250 to 270 by 5"), mm_scale("KADIN", "250 to 270 by 5")]
+  with_tool(() => {
+    expect run_on(scales, "foot 26 -g 24 --width F") == refusal(2, "--width is only for convert")
+    expect run_command("convert 8E JP -g 24 --width F")
+      == refusal(2, "give --width or --girth, but not both")
+    expect run_command("foot -1mm -g 0mm -s -") == refusal(2, "the girth has to be above 0")
+    expect run_command(each("foot 26", "foot -½in", "foot 26 0mm -s scales.txt", "convert 8E JP"))
+      == refusal(1, "scales.txt:8: there's already a scale named KADIN")
+  })
+}
+
+test "with --scales, feet with a minus are judged ahead of the file" with scenarios {
+  with_tool(() => {
+    expect run_command("foot {each("-1mm", "-½in")} -s missing")
+      == refusal(2, "the length has to be above 0")
+    expect run_command("foot 0mm -½in -s missing")
+      == refusal(2, "the left foot's length has to be above 0")
   })
 }

@@ -3,6 +3,14 @@ import server/scenarios { CommandResult, run_command, write_file }
 import ../main { refusal, run_on, with_tool }
 import ./samples { graded_uk, shipped }
 
+fn units_refusal(line: Int) -> CommandResult {
+  refusal(
+    1,
+    "scales.txt:{line}: a girth with no unit is read as 'in', which makes this line's largest more "
+      + "than twice its smallest: write the unit in every cell, as in 'E: 229 mm; F: 235 mm'",
+  )
+}
+
 fn slash_refusal(line: Int, written: Str) -> CommandResult {
   refusal(
     1,
@@ -71,12 +79,15 @@ test "a cell with full-width punctuation isn't taken for part of the next label"
 test "a unit that's written once in a line doesn't leave the rest in inches" with scenarios {
   command = "convert 8 UK UK --girth 236mm"
   with_tool(() => {
-    expect run_on([graded_uk("E: 229; F: 235; G: 241 mm")], command) == refusal(
-      1,
-      "scales.txt:7: a girth with no unit is read as 'in', which makes this line's largest more "
-        + "than twice its smallest: write the unit in every cell, as in 'E: 229 mm; F: 235 mm'",
-    )
+    expect run_on([graded_uk("E: 229; F: 235; G: 241 mm")], command) == units_refusal(7)
     expect run_on([graded_uk("E: 229 mm; F: 235 mm; G: 241 mm")], command).stdout.ends_with("  F\n")
+  })
+}
+
+test "a row's mixed units are judged by both ends of its ranges" with scenarios {
+  scale = graded_uk() + "widths 8 = E: 5 to 9; F: 229 to 254.1 mm\n"
+  with_tool(() => {
+    expect run_on([scale], "convert 8 UK UK --girth 240mm") == units_refusal(9)
   })
 }
 

@@ -1,4 +1,4 @@
-// The size that a foot gets, at the ends of a scale and in its gaps.
+// What one foot gets: its size, at the ends of a scale and in its gaps, and its width from rows.
 import server/scenarios { CommandResult, run_command }
 import ../main { run_on, with_tool }
 import ./samples { eu_scale, eu_with_a_gap, mm_scale }
@@ -121,5 +121,30 @@ test "a size that's just 5 mm from the foot has no warning" with scenarios {
     """
   with_tool(() => {
     expect run_on(scales, "foot 255mm") == CommandResult { stdout: expected }
+  })
+}
+
+test "rows that name no width say why, and the last girth given counts" with scenarios {
+  sizes = "250 to 270 by 5"
+  scales: List<Text> = [
+    mm_scale("Shared", sizes) + "widths 260 = E: 234 to 240; F: 240 to 246  # one end in common\n",
+    mm_scale("Between", sizes) + "widths 260 = E: 234 to 239; F: 241 to 246\n",
+    mm_scale("Below", sizes) + "widths 260 = F: 240.1\n",
+    mm_scale("Other", sizes) + "Widths 255 = F: 238 to 244\n",
+  ]
+  expected = """
+    Foot length: 260 mm (10 30/127 in)
+    Girth: 240 mm (9 57/127 in)
+
+    Scale    Size  Exact size  Width
+    Shared   260   260         none: the table gives E and F for this girth
+    Between  260   260         none: the girth falls in a gap between widths in size 260
+    Below    260   260         none: the girth is below every width in size 260
+    Other    260   260         none: the table has no row for size 260
+
+    """
+  with_tool(() => {
+    expect run_on([scales.join("\n").replace("\n", "\r\n")], "-g 235mm foot 26cm --girth 24cm")
+      == CommandResult { stdout: expected }
   })
 }

@@ -1,7 +1,7 @@
 // Sizing a pair of feet.
 import server/scenarios { CommandResult, run_command }
 import ../main { refusal, run_on, with_tool }
-import ./samples { graded_eu, graded_uk }
+import ./samples { graded_eu, graded_uk, mm_scale }
 
 test "a pair is sized for the right foot if that's longer" with scenarios {
   expected = """
@@ -99,5 +99,47 @@ test "each length of a pair needs a unit, and has to be above 0, the left first"
     expect run_command("foot 265mm 263") == refusal(2, "the right foot's {needs_unit} '263'")
     expect run_command("foot 265mm 0mm") == refusal(2, "the right foot's length has to be above 0")
     expect run_command("foot -1mm 263") == refusal(2, "the left foot's length has to be above 0")
+  })
+}
+
+test "the shorter foot is named in its warning, or where it's well below a scale" with scenarios {
+  scales: List<Text> = [
+    mm_scale("Tie", "254 to 266 by 6"),
+    mm_scale("Five", "256 to 260 by 4"),
+    mm_scale("Past", "256.1; 260"),
+    mm_scale("Gap", "245; 280"),
+    mm_scale("High", "270 to 280"),
+  ]
+  left_is_shorter = """
+    Left foot: 251 mm (9 112/127 in)
+    Right foot: 257 mm (10 15/127 in)
+    Sized for: the right foot
+
+    Scale  Size                                                     Exact size  Width
+    Tie    254 (tie)                                                257         none: this scale has no width table
+    Tie    260 (tie, 9 mm too big for the left foot)                257         none: this scale has no width table
+    Five   256                                                      257         none: this scale has no width table
+    Past   too short: sizes start at 256 1/10 (the left foot)       257         none: no size fits
+    Gap    245 (12 mm too small, 6 mm too small for the left foot)  257         none: this scale has no width table
+    High   too short: sizes start at 270                            257         none: no size fits
+
+    """
+  right_is_shorter = """
+    Left foot: 257 mm (10 15/127 in)
+    Right foot: 251 mm (9 112/127 in)
+    Sized for: the left foot
+
+    Scale  Size                                                      Exact size  Width
+    Tie    254 (tie)                                                 257         none: this scale has no width table
+    Tie    260 (tie, 9 mm too big for the right foot)                257         none: this scale has no width table
+    Five   256                                                       257         none: this scale has no width table
+    Past   too short: sizes start at 256 1/10 (the right foot)       257         none: no size fits
+    Gap    245 (12 mm too small, 6 mm too small for the right foot)  257         none: this scale has no width table
+    High   too short: sizes start at 270                             257         none: no size fits
+
+    """
+  with_tool(() => {
+    expect run_on(scales, "foot 251mm 257mm") == CommandResult { stdout: left_is_shorter }
+    expect run_on(scales, "foot 25.7cm 251mm") == CommandResult { stdout: right_is_shorter }
   })
 }
