@@ -1,9 +1,51 @@
-// Reads the command line. std/cli knows that "-1/2" is a number, but takes "-½" for an option.
+// Reads the command line into a Request.
+//
+// std/cli knows that "-1/2" is a number, but takes "-½" for an option. This module works around
+// that, so that no other has to know, and it does so by reading the command line twice:
+//
+// 1. `read_options` disguises the minus of each such number, and has `cli.parse` read the result.
+//    That gives everything but the path of the file of scales.
+// 2. The program may only open a file that the user named, so it can't make a path from text that
+//    it has edited. For --scales, `scales_path` has `cli.read` read the words as they were typed.
 import cli
+import unicode
+import ./failure { Failure }
+import ./length { Length }
 import ./numbers
+import ./pair { Pair }
+import ./sections { with_plain_spaces }
 
-// This stands for such a number's minus while cli reads it. A dash and a space never start an
-// option, and no real argument has a NUL in it.
+pub data Request { scales_path: Path, girth: Length?, job: Job }
+
+pub type Job =
+  | size_foot(Length)
+  | size_pair(Pair)
+  | convert(size: Text, from: Text, to: Text?, width: Text?)
+  | refuse_length(Failure)  // This waits, since a problem with the file is reported first.
+
+// Converts foot measurements among shoe sizing scales, in exact fractions.
+data Options {
+  scales: Argument?,  // the file of scales (default: scales.txt)
+  girth: Argument?,   // the distance around the ball of the foot, such as 240mm
+  width: Argument?,   // for convert: use the girth that this width has in the size, such as F
+  command: Command,
+}
+
+type Command =
+  // print the size on each scale for a length such as 26.5cm or "10 1/3 in".
+  // For a pair, give the left foot's length and then the right's: it's sized for the longer
+  | foot(length: Argument, right: Argument?)
+  // convert a size to one scale, or to all the others
+  | convert(size: Argument, from: Argument, to: Argument?)
+
+Options is cli.Cli {
+  scales as "-s --scales FILE",
+  girth as "-g --girth GIRTH",
+  width as "--width LABEL",
+  command as "COMMAND"
+}
+
+// A dash and a space never start an option, and no real argument has a NUL in it.
 const disguised_minus = "- \0"
 
 fn disguised(word: Str) -> Text {
@@ -11,33 +53,30 @@ fn disguised(word: Str) -> Text {
   if numbers.starts_with_fraction_sign(rest) { disguised_minus + rest } else { word }
 }
 
-// An operand or an option's value, with no disguise.
-pub data Argument { typed: Text }
+// An operand or an option's value, which loses its disguise as it's read.
+data Argument { typed: Text }
 
-pub Argument is Shown {
+Argument is Shown {
   fn text(self) -> Text { @typed }
 }
 
-pub Argument is FromText {
+Argument is FromText {
   fn read(text: Str) -> Argument? { Argument { typed: text.replace(disguised_minus, "-") } }
 }
 
-fn parse<T: cli.Cli + Owned>(words: [Text]) -> T {
-  cli.parse<T>("lasts", words.map(word => word[..]))
-}
+fn parse(words: [Text]) -> Options { cli.parse<Options>("lasts", words.map(word => word[..])) }
 
-// T has to hold its texts as Arguments.
-pub fn read<T: cli.Cli + Owned>() -> T {
+fn read_options() -> Options {
   typed = Env.args().map(arg => "{arg}")
-  parse<T>(typed.map(word => disguised(word))) catch cli.Error { reason: :unknown_command, .. } {
-    parse<T>(typed)  // This fails too, but its message doesn't quote a disguise.
+  parse(typed.map(word => disguised(word))) catch cli.Error { reason: :unknown_command, .. } {
+    parse(typed)  // This fails too, but its message doesn't quote a disguise.
   }
 }
 
-// Only `cli.read` gives a path, and the limits only allow the file if the type that it reads fits
-// the command line as it was typed. So this has each of main's options, and a flag for each size
-// that looks like one.
-data FileOption {
+// The command line as the second reading sees it. Only `scales` is used, but `cli.read` refuses an
+// option that it doesn't know. So this declares the others again, and lets a size such as "-½" by
+// as a flag. A test fails if it differs from Options, or from the fraction signs of numbers.stet.
+data SecondReading {
   scales: cli.File,
   girth: cli.AnyText?,
   width: cli.AnyText?,
@@ -45,12 +84,69 @@ data FileOption {
   words: List<Text>,
 }
 
-FileOption is cli.Cli {
+SecondReading is cli.Cli {
   scales as "-s --scales FILE",
-  girth as "-g --girth",
+  girth as "-g --girth GIRTH",
+  width as "--width LABEL",
   has_negative_size as "-½ -⅓ -⅔ -¼ -¾ -⅙ -⅚ -⅛ -⅜ -⅝ -⅞",
   words as "WORD"
 }
 
-// Returns the file that --scales names. It fails if there's an operand such as "-½in".
-pub fn scales_path() -> Path { cli.read<FileOption>("lasts").scales.path() }
+fn scales_path(options: Options) -> Path {
+  if options.scales is none { return "scales.txt" }
+  cli.read<SecondReading>("lasts").scales.path()
+}
+
+// The unit is never assumed, since each scale has its own.
+fn read_measurement(what: Str, argument: Argument) -> Length {
+  length = Length.parse(with_plain_spaces(argument.typed)) else fail Failure.bad_argument(
+    "the {what} has to be a number with mm, cm or in, such as 26.5cm, but it's '{argument}'"
+  )
+
+  if not length.mm.is_positive() { fail Failure.bad_argument("the {what} has to be above 0") }
+  length
+}
+
+// If both lengths of a pair are wrong, it's the left that's reported.
+fn read_feet(first: Argument, second: Argument?) -> Job {
+  right = second else return :size_foot(read_measurement("length", first))
+  :size_pair(Pair {
+    left: read_measurement("left foot's length", first),
+    right: read_measurement("right foot's length", right),
+  })
+}
+
+fn has_minus(length: Argument?) -> Bool { length?.typed.starts_with("-") else false }
+
+fn read_job(options: Options, width: Text?) -> Job {
+  match options.command {
+    :convert(size, from, to) => :convert(size.typed, from.typed, to?.typed, width)
+    :foot(first, second) => read_feet(first, second) catch failure {
+      // This can't wait if the second reading would refuse a length such as "-½in" as an option.
+      if options.scales is not none and (has_minus(first) or has_minus(second)) { fail failure }
+      :refuse_length(failure)
+    }
+  }
+}
+
+// Returns the label in the form that the file's labels are kept in.
+fn read_width(options: Options) -> Text? {
+  written = try options.width
+  if options.command is :foot(_, _) { fail Failure.bad_argument("--width is only for convert") }
+  if options.girth is not none {
+    fail Failure.bad_argument("give --width or --girth, but not both")
+  }
+
+  unicode.nfc(with_plain_spaces(written.typed))
+}
+
+pub fn read() -> Request {
+  // A conversion has a girth or a width, and never both.
+  claim if succeeds and result.job is :convert(_, _, _, some(_)) { result.girth is none }
+
+  options = read_options()
+  width = read_width(options)
+  girth = options.girth.map(written => read_measurement("girth", written))
+  job = read_job(options, width)
+  Request { scales_path: scales_path(options), girth, job }
+}

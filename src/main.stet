@@ -1,43 +1,15 @@
 import cli
 import io
-import system
-import unicode
-import ./arguments { Argument }
+import ./arguments
+import ./failure { Failure }
 import ./fraction { Fraction }
 import ./length { Length }
 import ./numbers
-import ./pair { Pair }
 import ./ratio
 import ./report { Foot }
 import ./scale { Scale, name_key }
 import ./scale_file
 import ./sections { with_plain_spaces }
-
-// Converts foot measurements among shoe sizing scales, in exact fractions.
-data Options {
-  scales: Argument?,  // the file of scales (default: scales.txt)
-  girth: Argument?,   // the distance around the ball of the foot, such as 240mm
-  width: Argument?,   // for convert: use the girth that this width has in the size, such as F
-  command: Command,
-}
-
-type Command =
-  // print the size on each scale for a length such as 26.5cm or "10 1/3 in".
-  // For a pair, give the left foot's length and then the right's: it's sized for the longer
-  | foot(length: Argument, right: Argument?)
-  // convert a size to one scale, or to all the others
-  | convert(size: Argument, from: Argument, to: Argument?)
-
-// An option that's added here is needed in `arguments.FileOption` too.
-Options is cli.Cli {
-  scales as "-s --scales FILE",
-  girth as "-g --girth GIRTH",
-  width as "--width LABEL",
-  command as "COMMAND"
-}
-
-// Each case holds the message for the user.
-type Failure = bad_scales(Text) | bad_argument(Text) | lost_output(Text)
 
 fn load_scales(path: Path) -> List<Scale> {
   contents = io.read(path) catch e {
@@ -54,24 +26,6 @@ fn load_scales(path: Path) -> List<Scale> {
   }
 
   scales
-}
-
-// The unit is never assumed, since each scale has its own.
-fn read_measurement(what: Str, text: Str) -> Length {
-  length = Length.parse(with_plain_spaces(text)) else fail Failure.bad_argument(
-    "the {what} has to be a number with mm, cm or in, such as 26.5cm, but it's '{text}'"
-  )
-
-  if not length.mm.is_positive() { fail Failure.bad_argument("the {what} has to be above 0") }
-  length
-}
-
-// If both lengths are wrong, it's the left that's reported.
-fn read_pair(left: Str, right: Str) -> Pair {
-  Pair {
-    left: read_measurement("left foot's length", left),
-    right: read_measurement("right foot's length", right),
-  }
 }
 
 fn find_scale(scales: [Scale], name: Str) -> Scale {
@@ -158,50 +112,17 @@ fn targets_for(scales: [Scale], source: Scale, name: Str?) -> List<Scale> {
   others
 }
 
-// Returns the label in the form that the file's labels are kept in.
-fn read_width(options: Options) -> Text? {
-  written = try options.width?.typed
-  if options.command is :foot(_, _) { fail Failure.bad_argument("--width is only for convert") }
-  if options.girth is not none {
-    fail Failure.bad_argument("give --width or --girth, but not both")
-  }
-
-  unicode.nfc(with_plain_spaces(written))
-}
-
-fn scales_path(options: Options) -> Path {
-  if options.scales is none { return "scales.txt" }
-
-  // The file can't be found beside a length such as "-½in", so a negative one is refused first.
-  match options.command {
-    :foot(length, none) if length.typed.starts_with("-") =>
-      _ = read_measurement("length", length.typed)
-    :foot(left, some(right)) if left.typed.starts_with("-") or right.typed.starts_with("-") =>
-      _ = read_pair(left.typed, right.typed)
-    else => {}
-  }
-
-  arguments.scales_path()
-}
-
-fn run(options: Options) {
-  width = read_width(options)
-  girth: Length? = if options.girth?.typed is some(text) {
-    read_measurement("girth", text)
-  } else {
-    none
-  }
-
-  scales = load_scales(scales_path(options))
-  output = match options.command {
-    :foot(length, none) =>
-      report.sizes_for(scales, Foot { length: read_measurement("length", length.typed), girth })
-    :foot(left, some(right)) =>
-      report.sizes_for_pair(scales, read_pair(left.typed, right.typed), girth)
-    :convert(size, from, to) => {
-      source = find_scale(scales, from.typed)
-      convert(source, size.typed, targets_for(scales, source, to?.typed), girth, width)
+fn run() {
+  request = arguments.read()
+  scales = load_scales(request.scales_path)
+  output = match request.job {
+    :size_foot(length) => report.sizes_for(scales, Foot { length, girth: request.girth })
+    :size_pair(feet) => report.sizes_for_pair(scales, feet, request.girth)
+    :convert(size, from, to, width) => {
+      source = find_scale(scales, from)
+      convert(source, size, targets_for(scales, source, to), request.girth, width)
     }
+    :refuse_length(failure) => fail failure
   }
 
   io.write_stdout(output) catch e {
@@ -210,15 +131,11 @@ fn run(options: Options) {
 }
 
 fn main() -> u8 {
-  options = arguments.read<Options>() catch e { return cli.report(e) }
-  (run(options) catch cli.Error(e) { return cli.report(e) }) catch failure {
-    (exit_code, message): (u8, Text) = match failure {
-      :bad_scales(text) => (1, text)
-      :bad_argument(text) => (2, text)
-      :lost_output(text) => (3, text)
+  run() catch e {
+    return match e {
+      cli.Error(error) => cli.report(error)
+      Failure(failure) => failure.report()
     }
-
-    return io.report(exit_code, "lasts: {system.unquoted_line(message)}")
   }
 
   0

@@ -1,5 +1,7 @@
 type Denominator = Int where 1 <= it <= 1000
 
+pub fn all_signs() -> List<Text> { fraction_signs.map(((sign, _)) => sign) }
+
 expect parse(each("8.5", "8.500", "17/2", "8 1/2", " 8  2/4 ", "8½", "8 ½")) == Fraction(17, 2)
 expect parse(each(".5", "0.5", "½")) == Fraction(1, 2)
 expect parse("-1 1/3") == Fraction(-4, 3)
