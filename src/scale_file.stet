@@ -6,11 +6,10 @@ import ./length { Length, Unit, split_unit }
 import ./numbers
 import ./runs { Run }
 import ./scale { Scale, name_key }
+import ./scale_file/keys { Key }
 import ./sections { Entry, Mistake, Section }
 import ./sizes { Sizes }
 import ./widths { Band, Span }
-
-const required_keys: List<Text> = ["unit", "start", "step", "toe room", "sizes"]
 
 fn mistake(entry: Entry, message: Str) -> Mistake { Mistake { line: entry.line, message } }
 
@@ -156,9 +155,10 @@ fn check_units(entry: Entry, girths_mm: [Fraction], scale_unit: Unit) {
 }
 
 // Reads a row such as "widths 8 = E: 230 to 239; F: 240 to 249".
-fn read_bands(entry: Entry, written_sizes: Str, unit: Unit) -> List<Band> {
+fn read_bands(entry: Entry, unit: Unit) -> List<Band> {
   claim if succeeds { result.size == part_count(entry) }
 
+  written_sizes = Key.widths.size_in(entry)
   check_slashes(entry, written_sizes)
   size_span = read_size_span(entry, written_sizes)
   bands = entry.value.split_text(";").map(cell => {
@@ -236,13 +236,13 @@ fn check_girths(row: Entry, graded: Fittings, offered: Sizes) {
 fn read_fittings(section: Section, unit: Unit, offered: Sizes) -> Fittings? {
   claim if succeeds { are_fittings_read(section, result) }
 
-  rows = section.entries.filter(entry => entry.key.starts_with("fittings "))
-  steps = section.entries.filter(entry => entry.key == "girth step")
+  rows = section.entries.filter(entry => Key.fittings.matches(entry))
+  steps = section.entries.filter(entry => Key.girth_step.matches(entry))
   name = section.name
   match (rows, steps) {
     ([], []) => none
     ([row], [step]) => {
-      written_size = row.key.trim_prefix("fittings ")
+      written_size = Key.fittings.size_in(row)
       check_slashes(row, written_size)
       base_size = read_number(row, written_size)
       graded = Fittings { base_size, labels: read_girths(row, unit), step: read_step(step, unit) }
@@ -256,34 +256,37 @@ fn read_fittings(section: Section, unit: Unit, offered: Sizes) -> Fittings? {
   }
 }
 
-fn only_entry(section: Section, key: Str) -> Entry {
-  claim succeeds == (section.entries.count(other => other.key == key) == 1)
+fn only_entry(section: Section, key: Key) -> Entry {
+  proved require not key.has_size
+  claim succeeds == (section.entries.count(other => other.key == key.text) == 1)
   claim if succeeds {
-    result.key == key and every entry in section.entries {
-      if entry.key == key { entry == result }
+    result.key == key.text and every entry in section.entries {
+      if entry.key == key.text { entry == result }
     }
   }
 
-  match section.entries.filter(entry => entry.key == key) {
-    [] => fail Mistake { line: section.line, message: "{section.name} has no '{key}' line" }
+  match section.entries.filter(entry => key.matches(entry)) {
+    [] => fail Mistake { line: section.line, message: "{section.name} has no '{key.text}' line" }
     [entry] => entry
-    [_, repeat, ..] => fail mistake(repeat, "{section.name} already has a '{key}' line")
+    [_, repeat, ..] => fail mistake(repeat, "{section.name} already has a '{key.text}' line")
   }
 }
 
+// The claims spell out the keys, apart from the table, so that a slip there can't change them.
+spec fn is_required(key: Str) -> Bool { key is "unit" | "start" | "step" | "toe room" | "sizes" }
+
 fn check_keys(section: Section) {
   claim succeeds == every entry in section.entries {
-    required_keys.has(entry.key)
+    is_required(entry.key)
       or entry.key.starts_with("widths ")
       or entry.key.starts_with("fittings ")
       or entry.key == "girth step"
   }
 
   for entry in section.entries {
-    if required_keys.has(entry.key) or entry.key == "girth step" { continue }
-    if entry.key.starts_with("widths ") or entry.key.starts_with("fittings ") { continue }
-    expected = "{required_keys.join(", ")}, widths SIZE, fittings SIZE or girth step"
-    fail mistake(entry, "unknown key '{entry.key}': expected {expected}")
+    if not Key.all.any(key => key.matches(entry)) {
+      fail mistake(entry, "unknown key '{entry.key}': expected {keys.listed()}")
+    }
   }
 }
 
@@ -314,7 +317,7 @@ spec fn is_all_read(section: Section, scale: Scale) -> Bool {
       (entry.key.starts_with("widths ")
           or entry.key.starts_with("fittings ")
           or entry.key == "girth step"
-          or (required_keys.has(entry.key)
+          or (is_required(entry.key)
             and section.entries.count(other => other.key == entry.key) == 1))
         and if entry.key == "sizes" { scale.sizes.runs.size == part_count(entry) }
     }
@@ -324,21 +327,21 @@ fn read_scale(section: Section) -> Scale {
   claim if succeeds { is_all_read(section, result) }
 
   check_keys(section)
-  unit_entry = only_entry(section, "unit")
+  unit_entry = only_entry(section, :unit)
   unit = Unit.from_symbol(unit_entry.value)
     else fail mistake(unit_entry, "the unit has to be mm, cm or in")
 
-  (start_size, start_last) = read_start(only_entry(section, "start"), unit)
-  step = read_step(only_entry(section, "step"), unit)
-  room_entry = only_entry(section, "toe room")
+  (start_size, start_last) = read_start(only_entry(section, :start), unit)
+  step = read_step(only_entry(section, :step), unit)
+  room_entry = only_entry(section, :toe_room)
   toe_room = read_length(room_entry, room_entry.value, unit)
-  offered = read_sizes(only_entry(section, "sizes"))
+  offered = read_sizes(only_entry(section, :sizes))
 
   var bands = List<Band>()
   for at, entry in section.entries {
     invariant bands.size == cell_count(section.entries[..at])
 
-    if entry.key.strip_prefix("widths ") is some(row) { bands.append(read_bands(entry, row, unit)) }
+    if Key.widths.matches(entry) { bands.append(read_bands(entry, unit)) }
   }
 
   Scale {
