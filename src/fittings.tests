@@ -1,4 +1,4 @@
-import ./tests/values { mm }
+import ./tests/shorthand { mm }
 
 // These girths are for size 8, and grow by 6 mm a size.
 fn graded(girths: [(Int, Text)]) -> Fittings {

@@ -1,5 +1,5 @@
 import ./scale_file
-import ./tests/values { mm }
+import ./tests/shorthand { mm }
 
 // A size here is the foot's length in centimeters.
 const chart = """

@@ -1,4 +1,4 @@
-import ./tests/values { run }
+import ./tests/shorthand { run }
 
 fn inches(numerator: Int, denominator: Int) -> Length {
   Length(Fraction(numerator, denominator), :inch)

@@ -1,218 +1,16 @@
-// Reads the user's file of scales. README.md describes its layout.
-import unicode
+// Assembles the scales from the sections of the user's file. README.md describes its layout, and
+// the modules in scale_file/ read what's in a line.
 import ./fittings { Fittings }
 import ./fraction { Fraction }
-import ./length { Length, Unit, split_unit }
+import ./length { Unit }
 import ./numbers
-import ./runs { Run }
 import ./scale { Scale, name_key }
+import ./scale_file/chart
 import ./scale_file/keys { Key }
-import ./sections { Entry, Mistake, Section }
+import ./scale_file/values { part_count, read_length, read_sizes, read_start, read_step }
+import ./sections { Entry, Mistake, Section, mistake }
 import ./sizes { Sizes }
-import ./widths { Band, Span }
-
-fn mistake(entry: Entry, message: Str) -> Mistake { Mistake { line: entry.line, message } }
-
-fn read_number(entry: Entry, text: Str) -> Fraction {
-  numbers.parse(text)
-    else fail mistake(entry, "expected a number such as 8, 8.5 or 8 1/2, but found '{text.trim()}'")
-}
-
-fn read_length(entry: Entry, text: Str, unit: Unit) -> Length {
-  length = Length.parse(text, unit)
-    else fail mistake(entry, "expected a length such as 8 1/3 or 15 mm, but found '{text.trim()}'")
-
-  if length.mm.is_negative() { fail mistake(entry, "a length can't be negative") }
-  length
-}
-
-// Returns the two ends of "3 to 12". A single value is both ends.
-fn range_ends(text: Str) -> (Str, Str) {
-  (low, high) = text.cut_text(" to ")
-  (low, high else low)
-}
-
-fn ordered_span(entry: Entry, low: Fraction, high: Fraction) -> Span {
-  if high.is_below(low) { fail mistake(entry, "a range has to go from low to high") }
-  Span { low, high }
-}
-
-// In a table's size or girth, "91/4" has likely lost a space, and "7/8" is likely two sizes.
-fn check_slashes(entry: Entry, text: Str) {
-  (low, high) = range_ends(text)
-  for end in [low, high] {
-    number = split_unit(end).0.trim()
-    if numbers.is_bare_ratio(number) {
-      fail mistake(
-        entry,
-        "'{number}' has no whole number before its fraction: write a number as in "
-          + "'9 1/4' or '0 1/2', and a row for several sizes as in 'widths 7 to 8'",
-      )
-    }
-  }
-}
-
-fn read_size_span(entry: Entry, text: Str) -> Span {
-  (low, high) = range_ends(text)
-  ordered_span(entry, read_number(entry, low), read_number(entry, high))
-}
-
-// In "230 to 240 mm", the unit is meant for both ends, and so it is in "230 mm to 240".
-fn read_girth_span(entry: Entry, text: Str, scale_unit: Unit) -> Span {
-  check_slashes(entry, text)
-  (low, high) = range_ends(text)
-  unit = split_unit(high).1 else split_unit(low).1 else scale_unit
-  ordered_span(entry, read_length(entry, low, unit).mm, read_length(entry, high, unit).mm)
-}
-
-// Reads "size 0 at 8 1/3".
-fn read_start(entry: Entry, unit: Unit) -> (Fraction, Length) {
-  some((size, some(last))) = entry.value.strip_prefix("size ")?.cut_text(" at ")
-    else fail mistake(entry, "expected a size and the length of its last, as in 'size 0 at 8 1/3'")
-
-  (read_number(entry, size), read_length(entry, last, unit))
-}
-
-fn read_step(entry: Entry, unit: Unit) -> Length {
-  step = read_length(entry, entry.value, unit)
-  if not step.mm.is_positive() { fail mistake(entry, "the {entry.key} has to be above 0") }
-  step
-}
-
-// Reads "3 to 12 by 1/2", "13 to 15" or "16".
-fn read_run(entry: Entry, text: Str) -> Run {
-  (range, written_interval) = text.cut_text(" by ")
-  span = read_size_span(entry, range)
-  interval = read_number(entry, written_interval else "1")
-  Run.of(span.low, span.high, interval) else {
-    (first, last) = (numbers.mixed(span.low), numbers.mixed(span.high))
-    fail mistake(entry, "counting from {first} by {numbers.mixed(interval)} doesn't land on {last}")
-  }
-}
-
-spec fn part_count(entry: Entry) -> Int { entry.value.text_parts(";").size }
-
-fn read_sizes(entry: Entry) -> Sizes {
-  claim if succeeds { result.runs.size == part_count(entry) }
-
-  Sizes { runs: entry.value.split_text(";").map(text => read_run(entry, text)) }
-}
-
-// Whether a word could be from a girth, as "230", "9½," and "23-24cm" could, but "4E" couldn't.
-fn is_figure(word: Str) -> Bool {
-  letters = word.chars.filter(char => unicode.is_letter(char)).map(char => "{char}").join("")
-  word.chars.any(char => numbers.parse("{char}") is not none)
-    and (letters.is_empty() or Unit.from_symbol(letters) is not none)
-}
-
-// A label is whatever comes before a colon, so it would take in a row or a cell that has lost its
-// punctuation. A row would bring its '=', and a cell would put its girth between two labels.
-fn read_label(entry: Entry, text: Str) -> Text {
-  label = text.trim()
-  if label.has('=') {
-    fail mistake(entry, "a label can't have '=' in it: give each row of widths its own line")
-  }
-
-  if label.chars.first_where(char => char is '：' | '；' | '＝') is some(mark) {
-    fail mistake(
-      entry,
-      "a label can't have the full-width '{mark}' in it: "
-        + "use plain punctuation, as in 'E: 230; F: 240'",
-    )
-  }
-
-  words = label.words().list()
-  if words.size > 2 and words[1..words.size - 1].any(word => is_figure(word)) {
-    fail mistake(
-      entry,
-      "'{label}' has a number inside it, so it can't be one label: "
-        + "write each width as in 'E: 230 to 239; F: 240 to 249'",
-    )
-  }
-
-  unicode.nfc(label)  // An accent can be typed in two ways, and labels are compared with `==`.
-}
-
-// Returns the units that a cell such as "E: 9 in to 240 mm" names.
-fn units_in(cell: Str) -> List<Unit> {
-  (low, high) = range_ends(cell.cut(':').1 else return [])
-  [low, high].filter_map(end => split_unit(end).1)
-}
-
-// A chart may give a line's unit just once, as in "E: 229; F: 235 mm", but a cell with no unit is
-// read in the scale's. That shows as girths which no one size could have.
-fn check_units(entry: Entry, girths_mm: [Fraction], scale_unit: Unit) {
-  named = entry.value.split(';').map(cell => units_in(cell))
-  if named.any(units => units.is_empty())
-      and named.any(units => units.any(unit => unit != scale_unit))
-      and widths.are_far_apart(girths_mm) {
-    fail mistake(
-      entry,
-      "a girth with no unit is read as '{scale_unit.symbol}', which makes this line's largest more "
-        + "than twice its smallest: write the unit in every cell, as in 'E: 229 mm; F: 235 mm'",
-    )
-  }
-}
-
-// Reads a row such as "widths 8 = E: 230 to 239; F: 240 to 249".
-fn read_bands(entry: Entry, unit: Unit) -> List<Band> {
-  claim if succeeds { result.size == part_count(entry) }
-
-  written_sizes = Key.widths.size_in(entry)
-  check_slashes(entry, written_sizes)
-  size_span = read_size_span(entry, written_sizes)
-  bands = entry.value.split_text(";").map(cell => {
-    if cell.cut(':') is (label, some(girths)) and not label.is_blank() {
-      Band {
-        sizes: size_span,
-        girths_mm: read_girth_span(entry, girths, unit),
-        label: read_label(entry, label),
-      }
-    } else {
-      fail mistake(entry, "expected a label and its girths, as in 'E: 230 to 239'")
-    }
-  })
-
-  check_units(entry, bands.flat_map(band => [band.girths_mm.low, band.girths_mm.high]), unit)
-  bands
-}
-
-fn read_fitting(entry: Entry, cell: Str, unit: Unit) -> (Text, Length) {
-  if cell.cut(':') is (label, some(girth)) and not label.is_blank() {
-    check_slashes(entry, girth)
-    return (read_label(entry, label), read_length(entry, girth, unit))
-  }
-
-  fail mistake(entry, "expected a label and its one girth, as in 'E: 230'")
-}
-
-// Reads the cells of a line such as "fittings 8 = E: 9; F: 9 1/4", as labels by their girths.
-fn read_girths(entry: Entry, unit: Unit) -> Map<Fraction, Text> {
-  claim if succeeds { result.size == part_count(entry) }
-
-  var labels = Map<Fraction, Text>(), seen = Set<Text>()
-  for at, cell in entry.value.split_text(";") {
-    invariant labels.size == at
-
-    (label, girth) = read_fitting(entry, cell, unit)
-    if not girth.mm.is_positive() {
-      fail mistake(entry, "the girth of {label} has to be above 0")
-    }
-
-    if not seen.add(label) {
-      fail mistake(entry, "there's already a fitting named {label}")
-    }
-
-    if labels.get(girth.mm) is some(other) {
-      fail mistake(entry, "{other} and {label} have the same girth")
-    }
-
-    labels[girth.mm] = label
-  }
-
-  check_units(entry, labels.keys(), unit)
-  labels
-}
+import ./widths { Band }
 
 // Girths grow with the size, so they're above 0 in every size if they are in the smallest.
 fn check_girths(row: Entry, graded: Fittings, offered: Sizes) {
@@ -233,7 +31,7 @@ fn check_girths(row: Entry, graded: Fittings, offered: Sizes) {
 }
 
 // A scale has one `fittings` line and one `girth step` line, or neither.
-fn read_fittings(section: Section, unit: Unit, offered: Sizes) -> Fittings? {
+fn read_section_fittings(section: Section, unit: Unit, offered: Sizes) -> Fittings? {
   claim if succeeds { are_fittings_read(section, result) }
 
   rows = section.entries.filter(entry => Key.fittings.matches(entry))
@@ -242,10 +40,12 @@ fn read_fittings(section: Section, unit: Unit, offered: Sizes) -> Fittings? {
   match (rows, steps) {
     ([], []) => none
     ([row], [step]) => {
-      written_size = Key.fittings.size_in(row)
-      check_slashes(row, written_size)
-      base_size = read_number(row, written_size)
-      graded = Fittings { base_size, labels: read_girths(row, unit), step: read_step(step, unit) }
+      graded = Fittings {
+        base_size: chart.read_base_size(row),
+        labels: chart.read_fittings_line(row, unit),
+        step: read_step(step, unit),
+      }
+
       check_girths(row, graded, offered)
       graded
     }
@@ -341,7 +141,7 @@ fn read_scale(section: Section) -> Scale {
   for at, entry in section.entries {
     invariant bands.size == cell_count(section.entries[..at])
 
-    if Key.widths.matches(entry) { bands.append(read_bands(entry, unit)) }
+    if Key.widths.matches(entry) { bands.append(chart.read_widths_line(entry, unit)) }
   }
 
   Scale {
@@ -352,7 +152,7 @@ fn read_scale(section: Section) -> Scale {
     toe_room,
     sizes: offered,
     bands,
-    fittings: read_fittings(section, unit, offered),
+    fittings: read_section_fittings(section, unit, offered),
   }
 }
 

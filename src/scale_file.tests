@@ -1,5 +1,8 @@
+import ./length { Length }
+import ./runs { Run }
 import ./tests/model_reader
-import ./tests/values { mm, run }
+import ./tests/shorthand { mm, run }
+import ./widths { Span }
 
 const valid = """
   [UK]

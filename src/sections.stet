@@ -5,6 +5,8 @@ pub data Mistake { line: Int, message: Text }
 pub data Entry { line: Int, key: Text, value: Text }
 pub data Section { line: Int, name: Text, entries: List<Entry> = [] }
 
+pub fn mistake(entry: Entry, message: Str) -> Mistake { Mistake { line: entry.line, message } }
+
 // Returns a file's text, or fails at the first line that isn't UTF-8.
 pub fn decode(contents: [u8]) -> Str {
   contents.utf8() else {

@@ -1,4 +1,4 @@
-import ./tests/values { run }
+import ./tests/shorthand { run }
 
 const far = Fraction(100)  // With this `max_reach`, only its neighbor limits an end.
 

@@ -1,7 +1,6 @@
 // Turns a size and a girth into a width label, but only where the table says so.
 import ./fraction { Fraction, at_most }
 import ./length { Length }
-import ./ratio
 
 // A range that includes both of its ends.
 pub data Span { low: Fraction, high: Fraction } where low.is_at_most(high)
@@ -178,37 +177,4 @@ pub fn girth_of(bands: [Band], size: Fraction, label: Str) -> Girth {
   only = Span { low: mm, high: mm }
   if row.any(band => band.label == label and band.girths_mm != only) { return :several }
   :one(Length { mm })
-}
-
-spec fn is_over_twice(large: Fraction, small: Fraction) -> Bool {
-  not large.value().at_most(small.value().times(ratio.whole(2)))
-}
-
-pub fn are_far_apart(girths_mm: [Fraction]) -> Bool {
-  claim result == any large in girths_mm {
-    any small in girths_mm { is_over_twice(large, small) }
-  }
-
-  var smallest = girths_mm.first() else return false
-  for at, girth in girths_mm {
-    invariant girths_mm.has(smallest) and every done in girths_mm[..at] { at_most(smallest, done) }
-
-    if girth.is_below(smallest) { smallest = girth }
-  }
-
-  limit = smallest.times(Fraction(2))
-  prove every large: Fraction { is_over_twice(large, smallest) == not at_most(large, limit) } by {
-    ratio.same_order(
-      large.value(),
-      limit.value(),
-      large.value(),
-      smallest.value().times(ratio.whole(2)),
-    )
-  }
-
-  prove every large: Fraction, small: Fraction {
-    if at_most(smallest, small) and is_over_twice(large, small) { is_over_twice(large, smallest) }
-  }
-
-  girths_mm.any(girth => limit.is_below(girth))
 }

@@ -1,4 +1,4 @@
-import ./tests/values { mm }
+import ./tests/shorthand { mm }
 
 fn span(low: Int, high: Int) -> Span { Span { low: Fraction(low), high: Fraction(high) } }
 

@@ -1,7 +1,7 @@
 // A slow model of a scale, which says what the commands should print for it. It has no fractions.
 // It counts sizes in halves, and lengths in ticks of 1/240 mm, and it looks at every size on offer.
 import ../length { Length }
-import ./values
+import ./shorthand
 
 pub const ticks_per_mm = 240
 pub const five_mm = 5 * ticks_per_mm
@@ -118,7 +118,7 @@ fn mark(is_tie: Bool, made_for: Int, foot: Int, shorter: (Text, Int)?) -> Text {
   if notes.is_empty() { "" } else { " ({notes.join(", ")})" }
 }
 
-pub fn length_of(ticks: Int) -> Length { values.mm(ticks, ticks_per_mm) }
+pub fn length_of(ticks: Int) -> Length { shorthand.mm(ticks, ticks_per_mm) }
 
 // A scale with three fittings in place of its rows. Girths are in twelfths of the scale's unit.
 pub data GradedModel {
