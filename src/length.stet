@@ -29,16 +29,6 @@ fn Unit.mm(self) -> Fraction {
   Fraction(@tenths_of_mm, 10)
 }
 
-// Returns the unit that the text ends with, if any, and the text before that.
-pub fn split_unit(text: Str) -> (Str, Unit?) {
-  trimmed = text.trim()
-  for unit in Unit.all {
-    if trimmed.strip_suffix(unit.symbol) is some(amount) { return (amount, unit) }
-  }
-
-  (trimmed, none)
-}
-
 // Every length is kept in millimeters, so that units can't be mixed up.
 pub data Length { mm: Fraction }
 
@@ -61,11 +51,25 @@ pub proof fn unit_round_trip(amount: Fraction, unit: Unit) {
   fraction.equal_by_value(Length(amount, unit).amount_in(unit), amount)
 }
 
-// Reads a length such as "26.5cm" or "10 1/3 in". A bare number needs a `default_unit`.
-pub fn Length.parse(text: Str, default_unit: Unit? = none) -> Length? {
-  (amount, unit) = split_unit(text)
-  Length(try numbers.parse(amount), try (unit else default_unit))
+// A text that has been split into the unit that it ends with, if any, and the amount before that.
+pub data Written { text: Str, amount: Str, unit: Unit? }
+
+pub fn Written.new(untrimmed: Str) -> Written {
+  text = untrimmed.trim()
+  for unit in Unit.all {
+    if text.strip_suffix(unit.symbol) is some(amount) { return Written { text, amount, unit } }
+  }
+
+  Written { text, amount: text, unit: none }
 }
+
+// A bare number needs a `default_unit`.
+pub fn Written.length(self, default_unit: Unit?) -> Length? {
+  Length(try numbers.parse(@amount), try (@unit else default_unit))
+}
+
+// Reads a length such as "26.5cm" or "10 1/3 in".
+pub fn Length.parse(text: Str) -> Length? { Written(text).length(none) }
 
 pub fn Length.text_in(self, unit: Unit) -> Text {
   amount = @amount_in(unit)

@@ -3,8 +3,8 @@ expect Length.parse("1/3 in") == Length { mm: Fraction(127, 15) }
 expect Length.parse(each("265", "mm", "265 m", "265 mm mm", "10 ft")) is none
 
 test "a length's own unit wins over the default" {
-  expect Length.parse("2", :centimeter) == Length { mm: Fraction(20) }
-  expect Length.parse("2 mm", :centimeter) == Length { mm: Fraction(2) }
+  expect Written("2").length(:centimeter) == Length { mm: Fraction(20) }
+  expect Written("2 mm").length(:centimeter) == Length { mm: Fraction(2) }
 }
 
 expect Length(Fraction(265), :millimeter).text_in(:centimeter) == "26.5 cm"

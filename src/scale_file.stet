@@ -2,7 +2,7 @@
 // the modules in scale_file/ read what's in a line.
 import ./fittings { Fittings }
 import ./fraction { Fraction }
-import ./length { Unit }
+import ./length { Unit, Written }
 import ./numbers
 import ./scale { Scale, name_key }
 import ./scale_file/chart
@@ -134,7 +134,7 @@ fn read_scale(section: Section) -> Scale {
   (start_size, start_last) = read_start(only_entry(section, :start), unit)
   step = read_step(only_entry(section, :step), unit)
   room_entry = only_entry(section, :toe_room)
-  toe_room = read_length(room_entry, room_entry.value, unit)
+  toe_room = read_length(room_entry, Written(room_entry.value), unit)
   offered = read_sizes(only_entry(section, :sizes))
 
   var bands = List<Band>()

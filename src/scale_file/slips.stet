@@ -1,17 +1,16 @@
 // Refuses the slips in a pasted chart that would otherwise be read as something that wasn't meant.
 import unicode
 import ../fraction { Fraction, at_most }
-import ../length { Unit, split_unit }
+import ../length { Unit }
 import ../numbers
 import ../ratio
 import ../sections { Entry, mistake }
-import ./values { range_ends }
+import ./values { Range }
 
 // In a table's size or girth, "91/4" has likely lost a space, and "7/8" is likely two sizes.
-pub fn check_slashes(entry: Entry, text: Str) {
-  (low, high) = range_ends(text)
-  for end in [low, high] {
-    number = split_unit(end).0.trim()
+pub fn check_slashes(entry: Entry, range: Range) {
+  for end in [range.low, range.high] {
+    number = end.amount.trim()
     if numbers.is_bare_ratio(number) {
       fail mistake(
         entry,
@@ -87,18 +86,17 @@ fn are_far_apart(girths_mm: [Fraction]) -> Bool {
   girths_mm.any(girth => limit.is_below(girth))
 }
 
-// Returns the units that a cell such as "E: 9 in to 240 mm" names.
-fn units_in(cell: Str) -> List<Unit> {
-  (low, high) = range_ends(cell.cut(':').1 else return [])
-  [low, high].filter_map(end => split_unit(end).1)
+fn has_no_unit(range: Range) -> Bool { range.low.unit is none and range.high.unit is none }
+
+fn has_other_unit(range: Range, scale_unit: Unit) -> Bool {
+  [range.low, range.high].any(end => end.unit is some(unit) and unit != scale_unit)
 }
 
 // A chart may give a line's unit just once, as in "E: 229; F: 235 mm", but a cell with no unit is
 // read in the scale's. That shows as girths which no one size could have.
-pub fn check_units(entry: Entry, girths_mm: [Fraction], scale_unit: Unit) {
-  named = entry.value.split(';').map(cell => units_in(cell))
-  if named.any(units => units.is_empty())
-      and named.any(units => units.any(unit => unit != scale_unit))
+pub fn check_units(entry: Entry, written: [Range], girths_mm: [Fraction], scale_unit: Unit) {
+  if written.any(range => has_no_unit(range))
+      and written.any(range => has_other_unit(range, scale_unit))
       and are_far_apart(girths_mm) {
     fail mistake(
       entry,
