@@ -11,6 +11,7 @@ import cli
 import unicode
 import ./failure { Failure }
 import ./length { Length }
+import ./measurements { Feet }
 import ./numbers
 import ./pair { Pair }
 import ./sections { with_plain_spaces }
@@ -18,8 +19,7 @@ import ./sections { with_plain_spaces }
 pub data Request { scales_path: Path, girth: Length?, job: Job }
 
 pub type Job =
-  | size_foot(Length)
-  | size_pair(Pair)
+  | size(Feet)
   | convert(size: Text, from: Text, to: Text?, width: Text?)
   | refuse_length(Failure)  // This waits, since a problem with the file is reported first.
 
@@ -108,9 +108,9 @@ fn read_measurement(what: Str, argument: Argument) -> Length {
 }
 
 // If both lengths of a pair are wrong, it's the left that's reported.
-fn read_feet(first: Argument, second: Argument?) -> Job {
-  right = second else return :size_foot(read_measurement("length", first))
-  :size_pair(Pair {
+fn read_feet(first: Argument, second: Argument?) -> Feet {
+  right = second else return :one(read_measurement("length", first))
+  :two(Pair {
     left: read_measurement("left foot's length", first),
     right: read_measurement("right foot's length", right),
   })
@@ -121,7 +121,7 @@ fn has_minus(length: Argument?) -> Bool { length?.typed.starts_with("-") else fa
 fn read_job(options: Options, width: Text?) -> Job {
   match options.command {
     :convert(size, from, to) => :convert(size.typed, from.typed, to?.typed, width)
-    :foot(first, second) => read_feet(first, second) catch failure {
+    :foot(first, second) => Job.size(read_feet(first, second)) catch failure {
       // This can't wait if the second reading would refuse a length such as "-½in" as an option.
       if options.scales is not none and (has_minus(first) or has_minus(second)) { fail failure }
       :refuse_length(failure)

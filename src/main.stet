@@ -4,9 +4,10 @@ import ./arguments
 import ./failure { Failure }
 import ./fraction { Fraction }
 import ./length { Length }
+import ./measurements { Measurements }
 import ./numbers
 import ./ratio
-import ./report { Foot }
+import ./report
 import ./scale { Scale, name_key }
 import ./scale_file
 import ./sections { with_plain_spaces }
@@ -72,12 +73,12 @@ fn convert(
       })
 
   // The size that's converted is the one that was given.
-  claim before report.conversion(from, converted, named, to, foot) {
+  claim before report.conversion(from, converted, named, to, measured) {
     numbers.parse(with_plain_spaces(written_size)) == converted
       and from == source
       and to == targets
       and named == width
-      and if width is none { foot.girth == girth }
+      and if width is none { measured.girth == girth }
   }
 
   size = numbers.parse(with_plain_spaces(written_size)) else fail Failure.bad_argument(
@@ -94,12 +95,12 @@ fn convert(
     fail Failure.bad_scales("{source.name} leaves no room for a foot in size {numbers.mixed(size)}")
   }
 
-  foot = Foot {
-    length,
+  measured = Measurements {
+    feet: :one(length),
     girth: if width is some(label) { find_girth(source, size, label) } else { girth },
   }
 
-  report.conversion(source, size, width, targets, foot)
+  report.conversion(source, size, width, targets, measured)
 }
 
 fn targets_for(scales: [Scale], source: Scale, name: Str?) -> List<Scale> {
@@ -116,8 +117,7 @@ fn run() {
   request = arguments.read()
   scales = load_scales(request.scales_path)
   output = match request.job {
-    :size_foot(length) => report.sizes_for(scales, Foot { length, girth: request.girth })
-    :size_pair(feet) => report.sizes_for_pair(scales, feet, request.girth)
+    :size(feet) => report.sizes_for(scales, Measurements { feet, girth: request.girth })
     :convert(size, from, to, width) => {
       source = find_scale(scales, from)
       convert(source, size, targets_for(scales, source, to), request.girth, width)

@@ -3,11 +3,10 @@ import printf
 import unicode
 import ./fraction { Fraction }
 import ./length { Length }
+import ./measurements { Feet, Measurements }
 import ./numbers { mixed }
 import ./pair { Pair }
 import ./scale { Scale, Warning }
-
-pub data Foot { length: Length, girth: Length? }
 
 fn width_text(scale: Scale, size: Fraction, girth: Length?) -> Text {
   match scale.width_for(size, girth) {
@@ -41,40 +40,65 @@ fn size_text(scale: Scale, size: Fraction, feet: Pair, is_tie: Bool) -> Text {
   if notes.is_empty() { mixed(size) } else { "{mixed(size)} ({notes.join(", ")})" }
 }
 
-fn size_and_width(
-  scale: Scale,
-  size: Fraction,
-  feet: Pair,
-  girth: Length?,
-  is_tie: Bool = false,
-) -> (Text, Text) {
-  (size_text(scale, size, feet, is_tie), width_text(scale, size, girth))
+// The size or the two sizes that a scale gives, or why it gives none.
+type Answer = sizes(List<Fraction>) | no_size(reason: Text)
+
+fn too_short(smallest: Fraction) -> Text { "too short: sizes start at {mixed(smallest)}" }
+
+fn answer_for(scale: Scale, feet: Pair) -> Answer {
+  match feet.fit(scale) {
+    :as_longer(:size(size)) => :sizes([size])
+    :as_longer(:tie(smaller, larger)) => :sizes([smaller, larger])
+    :as_longer(:too_long(largest)) => :no_size("too long: sizes end at {mixed(largest)}")
+    :as_longer(:too_short(smallest)) => :no_size(too_short(smallest))
+    :shorter_is_off(side, smallest) => :no_size("{too_short(smallest)} (the {side.name} foot)")
+  }
 }
 
 // A tie takes two rows, since each of its sizes has a width of its own.
-fn rows_for(scale: Scale, feet: Pair, girth: Length?) -> List<List<Text>> {
-  cells: List<(Text, Text)> = match feet.fit(scale) {
-    :as_longer(:size(size)) => [size_and_width(scale, size, feet, girth)]
-    :as_longer(:tie(smaller, larger)) => [
-      size_and_width(scale, smaller, feet, girth, is_tie: true),
-      size_and_width(scale, larger, feet, girth, is_tie: true),
-    ]
-    :as_longer(:too_short(smallest)) => [
-      ("too short: sizes start at {mixed(smallest)}", "none: no size fits"),
-    ]
-    :as_longer(:too_long(largest)) => [
-      ("too long: sizes end at {mixed(largest)}", "none: no size fits"),
-    ]
-    :shorter_is_off(side, smallest) => [
-      ("too short: sizes start at {mixed(smallest)} (the {side.name} foot)", "none: no size fits"),
-    ]
-  }
-
+fn rows_for(scale: Scale, measured: Measurements) -> List<List<Text>> {
+  feet = measured.feet.as_pair()
   exact = mixed(scale.exact_size(feet.longer()))
-  cells.map(((size, width)) => [scale.name, size, exact, width])
+  match answer_for(scale, feet) {
+    :no_size(reason) => [[scale.name, reason, exact, "none: no size fits"]]
+    :sizes(sizes) => sizes.map(size => {
+      size_cell = size_text(scale, size, feet, is_tie: sizes.size > 1)
+      [scale.name, size_cell, exact, width_text(scale, size, measured.girth)]
+    })
+  }
 }
 
 fn length_text(length: Length) -> Text { "{length.text_in(:millimeter)} ({length.text_in(:inch)})" }
+
+fn feet_text(feet: Feet) -> Text {
+  match feet {
+    :one(length) => "Foot length: {length_text(length)}\n"
+    :two(pair) => {
+      sized_for = match pair.shorter() {
+        some((:left, _)) => "the right foot"
+        some((:right, _)) => "the left foot"
+        none => "both feet"
+      }
+
+      """
+        Left foot: {length_text(pair.left)}
+        Right foot: {length_text(pair.right)}
+        Sized for: {sized_for}
+
+        """
+    }
+  }
+}
+
+// Repeats the measurements, and gives their size on each scale.
+pub fn sizes_for(scales: [Scale], measured: Measurements) -> Text {
+  var heading = feet_text(measured.feet)
+  if measured.girth is some(girth) { heading.add("Girth: {length_text(girth)}\n") }
+
+  var rows: List<List<Text>> = [["Scale", "Size", "Exact size", "Width"]]
+  for scale in scales { rows.append(rows_for(scale, measured)) }
+  "{heading}\n{unicode.format_table(rows, [])}"
+}
 
 // Says which size is being converted, and then sizes the foot that it's made for.
 pub fn conversion(
@@ -82,49 +106,17 @@ pub fn conversion(
   size: Fraction,
   width: Text?,
   targets: [Scale],
-  foot: Foot,
+  measured: Measurements,
 ) -> Text {
   proved require source.sizes.offers(size)
-  proved require foot.length.mm.equals(source.foot_mm(size.value()))
+  proved require measured.feet is :one(foot) and foot.mm.equals(source.foot_mm(size.value()))
   proved require if width is some(label) {
-    foot.girth is some(girth) and source.has_girth(size, label, girth)
+    measured.girth is some(girth) and source.has_girth(size, label, girth)
   }
 
-  claim before sizes_for(scales, sized) { scales == targets and sized == foot }
+  claim before sizes_for(scales, sized) { scales == targets and sized == measured }
 
   var origin = "{source.name} {mixed(size)}"
   if width is some(label) { origin.add(", width {label}") }
-  "From: {printf.replace_control_chars(origin)}\n{sizes_for(targets, foot)}"
-}
-
-// Describes the foot, and gives its size on each scale, which is that of two feet of its length.
-pub fn sizes_for(scales: [Scale], foot: Foot) -> Text {
-  feet = Pair { left: foot.length, right: foot.length }
-  with_sizes("Foot length: {length_text(foot.length)}\n", scales, feet, foot.girth)
-}
-
-// Describes both feet, and gives the pair's size on each scale.
-pub fn sizes_for_pair(scales: [Scale], feet: Pair, girth: Length?) -> Text {
-  sized_for = match feet.shorter() {
-    some((:left, _)) => "the right foot"
-    some((:right, _)) => "the left foot"
-    none => "both feet"
-  }
-
-  heading = """
-    Left foot: {length_text(feet.left)}
-    Right foot: {length_text(feet.right)}
-    Sized for: {sized_for}
-
-    """
-  with_sizes(heading, scales, feet, girth)
-}
-
-// Adds the girth and the table to the lines that describe the feet.
-fn with_sizes(take heading: Text, scales: [Scale], feet: Pair, girth: Length?) -> Text {
-  if girth is some(given) { heading.add("Girth: {length_text(given)}\n") }
-
-  var rows: List<List<Text>> = [["Scale", "Size", "Exact size", "Width"]]
-  for scale in scales { rows.append(rows_for(scale, feet, girth)) }
-  "{heading}\n{unicode.format_table(rows, [])}"
+  "From: {printf.replace_control_chars(origin)}\n{sizes_for(targets, measured)}"
 }

@@ -16,7 +16,7 @@ const chart = """
 // Returns the rows below the header, with a bar between cells.
 fn rows(length: Length, girth: Length? = none) -> List<Text> {
   scale = scale_file.parse(chart)[0]
-  rows_for(scale, Pair { left: length, right: length }, girth).map(cells => cells.join("|"))
+  rows_for(scale, Measurements { feet: :one(length), girth }).map(cells => cells.join("|"))
 }
 
 expect rows(mm(251), mm(235)) == ["A|25|25 1/10|F"]
@@ -54,7 +54,7 @@ test "an invisible character makes a label a different one" {
 }
 
 test "a row for a size that isn't on offer is accepted, and changes nothing" {
-  foot = Foot { length: mm(each(300, 310)), girth: mm(260) }
+  foot = Measurements { feet: :one(mm(each(300, 310))), girth: mm(260) }
   expect sizes_for(scale_file.parse(chart + "\nwidths 31 = E: 26"), foot)
     == sizes_for(scale_file.parse(chart), foot)
 }
@@ -73,7 +73,8 @@ test "the whole report" {
     A      25 1/2  25 2/5      E
 
     """
-  expect sizes_for(scale_file.parse(chart), Foot { length: mm(254), girth: mm(235) }) == expected
+  foot = Measurements { feet: :one(mm(254)), girth: mm(235) }
+  expect sizes_for(scale_file.parse(chart), foot) == expected
 }
 
 // Returns the Size cells that a pair gets if the chart has these sizes.
@@ -84,7 +85,7 @@ fn pair_sizes(sizes: Str, left: Str, right: Str) -> List<Text> {
     right: Length.parse(right) else panic("the right is a length"),
   }
 
-  rows_for(scale, feet, none).map(cells => cells[1])
+  rows_for(scale, Measurements { feet: :two(feet), girth: none }).map(cells => cells[1])
 }
 
 test "a size that's more than 5 mm from the shorter foot says so, and names the foot" {
