@@ -1,14 +1,12 @@
 // Graded fittings, which have one girth each at one size, and all grow alike from size to size.
 import ./fraction { Fraction, at_most }
-import ./length { Length }
+import ./length { Length, tolerance_mm }
 import ./ratio { Ratio }
 import ./runs { Run }
 import ./sizes { Fit, Sizes }
 import ./widths { Girth, Width }
 
 part proofs/fittings
-
-const tolerance_mm = 5  // A fitting that's further than this from a girth doesn't fit it.
 
 pub data Fittings {
   base_size: Fraction,

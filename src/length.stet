@@ -3,6 +3,11 @@ import ./fraction { Fraction }
 import ./numbers
 import ./ratio { Ratio }
 
+// A size that's further than this from a foot doesn't fit it, and nor does a fitting that's further
+// than this from a girth. That's one limit. The claims state their own 5 mm, so that a slip here
+// can't change them.
+pub const tolerance_mm = 5
+
 // An inch is exactly 25.4 mm, by definition.
 pub table Unit | symbol: Str | tenths_of_mm: Int {
   millimeter   | "mm"        | 10

@@ -54,11 +54,8 @@ pub fn Pair.fit(self, scale: Scale) -> PairFit {
   proof scale.longer_is_further_above(@right, @left)
   fit = scale.fit(@longer())
   if fit is :too_short(_) | :too_long(_) { return :as_longer(fit) }
-  if @shorter() is some((side, length))
-      and scale.fit(length) is :too_short(smallest)
-      and scale.warning_for(smallest, length) is not none {
-    proof scale.far_below_smallest(smallest, length)
-    return :shorter_is_off(side, smallest)
+  if @shorter() is some((side, length)) and scale.is_well_below(length) {
+    return :shorter_is_off(side, scale.sizes.smallest())
   }
 
   :as_longer(fit)

@@ -2,14 +2,12 @@
 import unicode
 import ./fittings { Fittings }
 import ./fraction { Fraction, at_most }
-import ./length { Length }
+import ./length { Length, tolerance_mm }
 import ./ratio { Ratio }
 import ./sizes { Fit, Sizes, named_sizes }
 import ./widths { Band, Girth, Width }
 
 part proofs/scale
-
-const tolerance_mm = 5  // A size that's further than this from a foot doesn't fit it.
 
 pub data Scale {
   name: Text,
@@ -176,6 +174,24 @@ pub fn Scale.fit(self, foot: Length) -> Fit {
   }
 
   fit
+}
+
+// Whether a foot is more than 5 mm shorter than the one that the smallest size is made for.
+pub fn Scale.is_well_below(self, foot: Length) -> Bool {
+  claim result == (@is_below_every_size(foot) and @is_well_outside(foot))
+
+  smallest = @sizes.smallest()
+  made_for = @foot_for(smallest)
+  shortfall = made_for.mm.minus(foot.mm)
+  tolerance = Fraction(tolerance_mm)
+  proof @smallest_is_nearest(smallest, made_for, foot)
+  proof ratio.same_order(
+    shortfall.value(),
+    tolerance.value(),
+    @foot_mm(smallest.value()).minus(foot.mm.value()),
+    ratio.whole(5),
+  )
+  tolerance.is_below(shortfall)
 }
 
 // How far a size is from a foot that it doesn't fit.

@@ -70,18 +70,28 @@ proof fn Scale.nearest_is_unique(self, a: Fit, b: Fit, foot: Length) {
   prove named_sizes(a).0 == named_sizes(b).0
 }
 
-// A foot that's too short, and more than 5 mm from the nearest size, is that far from them all.
-pub proof fn Scale.far_below_smallest(self, smallest: Fraction, foot: Length) {
-  require @is_below_every_size(foot), @is_nearest(:too_short(smallest), foot)
-  require not @is_within_5_mm(smallest, foot)
-  claim @is_well_outside(foot)
+// A foot is more than 5 mm below every size just when it's that far below the smallest.
+proof fn Scale.smallest_is_nearest(self, smallest: Fraction, made_for: Length, foot: Length) {
+  spec is_far = not @foot_mm(smallest.value()).minus(foot.mm.value()).at_most(ratio.whole(5))
 
+  require @sizes.offers(smallest), made_for.mm.equals(@foot_mm(smallest.value()))
+  require every size: Fraction {
+    if @sizes.offers(size) { at_most(smallest, size) }
+  }
+
+  claim is_far == (@is_below_every_size(foot) and @is_well_outside(foot))
+
+  prove is_far
+    == (not @foot_mm(smallest.value()).at_most(foot.mm.value())
+      and not @is_within_5_mm(smallest, foot))
   prove every size: Fraction {
-    if @sizes.offers(size) { not @is_within_5_mm(size, foot) }
-  } by {
-    if @fits_better(smallest, size, foot) and @is_within_5_mm(size, foot) {
-      ratio.order_chains(@misfit(smallest, foot), @misfit(size, foot), ratio.whole(5))
+    if is_far and @sizes.offers(size) {
+      not @foot_mm(size.value()).at_most(foot.mm.value()) and not @is_within_5_mm(size, foot)
     }
+  } by {
+    @order_in_mm(smallest, made_for, size.value())
+    ratio.order_chains(@foot_mm(smallest.value()), made_for.mm.value(), @foot_mm(size.value()))
+    ratio.further_above(foot.mm.value(), 5, @foot_mm(smallest.value()), @foot_mm(size.value()))
   }
 }
 
