@@ -12,28 +12,29 @@ pub spec fn gcd(a: Int, b: Int) -> Int {
   if b == 0 { a } else { gcd(b, a % b) }
 }
 
-pub spec data Pair { left: Int, right: Int }
+// A whole multiplier for each of two numbers.
+pub spec data Multipliers { left: Int, right: Int }
 
 // What's left of each number without the gcd.
-pub spec fn cofactors(a: Int, b: Int) -> Pair {
+pub spec fn cofactors(a: Int, b: Int) -> Multipliers {
   require a >= 0, b >= 0
   decreases b
   claim result.left * gcd(a, b) == a and result.right * gcd(a, b) == b
 
-  if b == 0 { return Pair { left: 1, right: 0 } }
+  if b == 0 { return Multipliers { left: 1, right: 0 } }
   inner = cofactors(b, a % b)
-  Pair { left: a / b * inner.left + inner.right, right: inner.left }
+  Multipliers { left: a / b * inner.left + inner.right, right: inner.left }
 }
 
 // Bézout's identity: the gcd is a sum of multiples of the two numbers.
-pub spec fn weights(a: Int, b: Int) -> Pair {
+pub spec fn weights(a: Int, b: Int) -> Multipliers {
   require a >= 0, b >= 0
   decreases b
   claim result.left * a + result.right * b == gcd(a, b)
 
-  if b == 0 { return Pair { left: 1, right: 0 } }
+  if b == 0 { return Multipliers { left: 1, right: 0 } }
   inner = weights(b, a % b)
-  Pair { left: inner.right, right: inner.left - a / b * inner.right }
+  Multipliers { left: inner.right, right: inner.left - a / b * inner.right }
 }
 
 pub proof fn is_common(top: Int, bottom: Int) {
@@ -61,13 +62,13 @@ pub proof fn reduces_fully(given: Ratio, factor: Int, reduced: Ratio) {
   prove every other: Ratio {
     if reduced.equals(other) { reduced.bottom <= other.bottom }
   } by {
-    bottom_divides(reduced, Pair { left, right: found.right }, other)
+    bottom_divides(reduced, Multipliers { left, right: found.right }, other)
   }
 }
 
 // If multiples of a ratio's top and bottom add up to 1, an equal ratio's bottom is a multiple of
 // its.
-proof fn bottom_divides(reduced: Ratio, weight: Pair, other: Ratio) {
+proof fn bottom_divides(reduced: Ratio, weight: Multipliers, other: Ratio) {
   require weight.left * reduced.top + weight.right * reduced.bottom == 1
   require reduced.equals(other)
   claim reduced.bottom <= other.bottom

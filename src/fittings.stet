@@ -1,9 +1,9 @@
 // Graded fittings, which have one girth each at one size, and all grow alike from size to size.
+import ./choices { Choices, Fit }
 import ./fraction { Fraction, at_most }
 import ./length { Length, tolerance_mm }
 import ./ratio { Ratio }
 import ./runs { Run }
-import ./sizes { Fit, Sizes }
 import ./widths { Girth, Width }
 
 part proofs/fittings
@@ -69,7 +69,7 @@ spec fn Fittings.is_above_all(self, size: Fraction, girth: Length) -> Bool {
 spec fn Fittings.reaches(self, end: Fraction, size: Fraction, girth: Length) -> Bool {
   @is_within_5_mm(end, size, girth) and every other: Fraction {
     if @labels.has(other) and other != end {
-      @misfit(end, size, girth).times(ratio.whole(2)).at_most(sizes.distance(end, other))
+      @misfit(end, size, girth).times(ratio.whole(2)).at_most(choices.distance(end, other))
     }
   }
 }
@@ -111,10 +111,10 @@ fn Fittings.growth_to(self, size: Fraction) -> Fraction {
   size.minus(@base_size).times(@step.mm)
 }
 
-fn Fittings.bases(self) -> Sizes {
+fn Fittings.bases(self) -> Choices {
   claim every base: Fraction { result.offers(base) == @labels.has(base) }
 
-  Sizes { runs: @labels.keys().map(base => Run.only(base)) }
+  Choices { runs: @labels.keys().map(base => Run.only(base)) }
 }
 
 pub spec fn Fittings.are_above_0(self, size: Fraction) -> Bool {
@@ -140,13 +140,13 @@ fn Fittings.label_of(self, base: Fraction) -> Text {
 }
 
 fn is_far(exact: Fraction, base: Fraction) -> Bool {
-  claim result == not sizes.distance(exact, base).at_most(ratio.whole(5))
+  claim result == not choices.distance(exact, base).at_most(ratio.whole(5))
 
   (misfit, tolerance) = (exact.distance(base), Fraction(tolerance_mm))
   proof ratio.same_order(
     misfit.value(),
     tolerance.value(),
-    sizes.distance(exact, base),
+    choices.distance(exact, base),
     ratio.whole(5),
   )
   tolerance.is_below(misfit)
@@ -163,12 +163,12 @@ pub fn Fittings.choose(self, size: Fraction, girth: Length) -> Width {
   bases = @bases()
   fit = bases.fit(exact, tolerance)
   proof @fit_in_size(size, girth, exact, bases, tolerance, fit)
-  proof @nearest_is_far(sizes.named_sizes(fit).0, sizes.named_sizes(fit).1, size, girth)
+  proof @nearest_is_far(choices.named_choices(fit).0, choices.named_choices(fit).1, size, girth)
   match fit {
-    :too_short(_) => :too_narrow
-    :too_long(_) => :too_wide
-    :size(base) | :tie(base, _) if is_far(exact, base) => :between_widths
-    :size(base) => :named(@label_of(base))
+    :too_low(_) => :too_narrow
+    :too_high(_) => :too_wide
+    :nearest(base) | :tie(base, _) if is_far(exact, base) => :between_widths
+    :nearest(base) => :named(@label_of(base))
     :tie(narrower, wider) => :tie(@label_of(narrower), @label_of(wider))
   }
 }

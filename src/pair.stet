@@ -1,8 +1,8 @@
 // A customer's two feet, which get shoes of one size.
+import ./choices { Fit }
 import ./fraction { Fraction, at_most }
 import ./length { Length }
 import ./scale { Scale }
-import ./sizes { Fit }
 
 pub type Side = left | right
 pub data Pair { left: Length, right: Length }
@@ -41,19 +41,19 @@ pub fn Pair.fit(self, scale: Scale) -> PairFit {
   claim match result {
     :as_longer(fit) => fit == scale.fit(@longer())
     :shorter_is_off(side, _) =>
-      scale.is_well_outside(@foot(side)) and scale.fit(@longer()) is :size(_) | :tie(_, _)
+      scale.is_well_outside(@foot(side)) and scale.fit(@longer()) is :nearest(_) | :tie(_, _)
   }
 
   // Neither foot is given a size on a scale that it's more than 5 mm outside.
   claim if scale.is_well_outside(@left) or scale.is_well_outside(@right) {
-    result is not :as_longer(:size(_) | :tie(_, _))
+    result is not :as_longer(:nearest(_) | :tie(_, _))
   }
 
   // Whichever foot is shorter, it can only be well above the scale if the longer is too.
   proof scale.longer_is_further_above(@left, @right)
   proof scale.longer_is_further_above(@right, @left)
   fit = scale.fit(@longer())
-  if fit is :too_short(_) | :too_long(_) { return :as_longer(fit) }
+  if fit is :too_low(_) | :too_high(_) { return :as_longer(fit) }
   if @shorter() is some((side, length)) and scale.is_well_below(length) {
     return :shorter_is_off(side, scale.sizes.smallest())
   }

@@ -47,10 +47,10 @@ fn too_short(smallest: Fraction) -> Text { "too short: sizes start at {mixed(sma
 
 fn answer_for(scale: Scale, feet: Pair) -> Answer {
   match feet.fit(scale) {
-    :as_longer(:size(size)) => :sizes([size])
+    :as_longer(:nearest(size)) => :sizes([size])
     :as_longer(:tie(smaller, larger)) => :sizes([smaller, larger])
-    :as_longer(:too_long(largest)) => :no_size("too long: sizes end at {mixed(largest)}")
-    :as_longer(:too_short(smallest)) => :no_size(too_short(smallest))
+    :as_longer(:too_high(largest)) => :no_size("too long: sizes end at {mixed(largest)}")
+    :as_longer(:too_low(smallest)) => :no_size(too_short(smallest))
     :shorter_is_off(side, smallest) => :no_size("{too_short(smallest)} (the {side.name} foot)")
   }
 }

@@ -1,4 +1,4 @@
-// Runs of evenly spaced sizes, such as 3 to 12 by 1/2.
+// Runs of evenly spaced numbers, such as the sizes 3 to 12 by 1/2.
 import big { Integer }
 import ./fraction { Fraction, at_most }
 import ./ratio { Ratio }
@@ -18,7 +18,7 @@ spec fn Grid.position(self, number: Ratio) -> Ratio {
 
 spec fn Grid.index_of(self, number: Fraction) -> Int { @position(number.value()).floor() }
 
-spec fn Grid.has(self, size: Fraction) -> Bool { size.equals(@point(@index_of(size))) }
+spec fn Grid.has(self, number: Fraction) -> Bool { number.equals(@point(@index_of(number))) }
 
 proof fn Grid.point_order(self, index: Int, number: Ratio) {
   claim @point(index).at_most(number) == ratio.whole(index).at_most(@position(number))
@@ -31,23 +31,23 @@ proof fn Grid.index_order(self, index: Int, number: Fraction) {
   ratio.floor_order(index, @position(number.value()))
 }
 
-// A size on the grid compares with any number as their indexes do.
-proof fn Grid.keeps_order(self, size: Fraction, index: Int, other: Fraction) {
-  require size.equals(@point(index))
-  claim at_most(size, other) == (index <= @index_of(other))
+// A number on the grid compares with any number as their indexes do.
+proof fn Grid.keeps_order(self, number: Fraction, index: Int, other: Fraction) {
+  require number.equals(@point(index))
+  claim at_most(number, other) == (index <= @index_of(other))
 
   @point_order(index, other.value())
   @index_order(index, other)
 }
 
-proof fn Grid.index_of_point(self, size: Fraction, index: Int) {
-  require size.equals(@point(index))
-  claim @index_of(size) == index
+proof fn Grid.index_of_point(self, number: Fraction, index: Int) {
+  require number.equals(@point(index))
+  claim @index_of(number) == index
 
-  @point_order(index, size.value())
+  @point_order(index, number.value())
 }
 
-fn Grid.size_at(self, index: Integer) -> Fraction {
+fn Grid.number_at(self, index: Integer) -> Fraction {
   claim result.equals(@point(index.value()))
 
   @first.plus(@interval.times(Fraction.whole(index)))
@@ -63,24 +63,24 @@ fn Grid.index_at_or_below(self, exact: Fraction) -> Integer {
 
 fn Grid.at_or_below(self, exact: Fraction) -> Fraction {
   claim @has(result) and at_most(result, exact)
-  claim every size: Fraction {
-    if @has(size) and at_most(size, exact) { at_most(size, result) }
+  claim every number: Fraction {
+    if @has(number) and at_most(number, exact) { at_most(number, result) }
   } by {
-    @keeps_order(size, @index_of(size), exact)
+    @keeps_order(number, @index_of(number), exact)
   }
 
-  below = @size_at(@index_at_or_below(exact))
+  below = @number_at(@index_at_or_below(exact))
   proof @index_of_point(below, @index_of(exact))
   below
 }
 
 fn Grid.above(self, exact: Fraction) -> Fraction {
   claim @has(result) and not at_most(result, exact)
-  claim every size: Fraction {
-    if @has(size) and not at_most(size, exact) { at_most(result, size) }
+  claim every number: Fraction {
+    if @has(number) and not at_most(number, exact) { at_most(result, number) }
   }
 
-  above = @size_at(@index_at_or_below(exact).add(Integer.from_int(1)))
+  above = @number_at(@index_at_or_below(exact).add(Integer.from_int(1)))
   spec next = @index_of(exact) + 1
   proof @index_of_point(above, next)
   proof @keeps_order(above, next, exact)
@@ -89,48 +89,50 @@ fn Grid.above(self, exact: Fraction) -> Fraction {
 
 fn Grid.at_or_above(self, exact: Fraction) -> Fraction {
   claim @has(result) and at_most(exact, result)
-  claim every size: Fraction {
-    if @has(size) and at_most(exact, size) { at_most(result, size) }
+  claim every number: Fraction {
+    if @has(number) and at_most(exact, number) { at_most(result, number) }
   }
 
   below = @at_or_below(exact)
   if exact.is_at_most(below) { below } else { @above(exact) }
 }
 
-// The sizes aren't listed, so a run may be of any length.
+// The numbers aren't listed, so a run may be of any length.
 pub type Run { grid: Grid, last: Fraction }
   claim at_most(@grid.first, @last) and @grid.has(@last)
 
-pub spec fn Run.offers(self, size: Fraction) -> Bool {
-  @grid.has(size) and at_most(@grid.first, size) and at_most(size, @last)
+pub spec fn Run.offers(self, number: Fraction) -> Bool {
+  @grid.has(number) and at_most(@grid.first, number) and at_most(number, @last)
 }
 
 spec data Steps { count: Int } where count >= 0
 
-// Whether counting up from `first` by `interval` comes to `size`.
-spec fn counts_to(first: Fraction, interval: Fraction, size: Fraction) -> Bool {
+// Whether counting up from `first` by `interval` comes to `number`.
+spec fn counts_to(first: Fraction, interval: Fraction, number: Fraction) -> Bool {
   any steps: Steps {
-    size.equals(first.value().plus(interval.value().times(ratio.whole(steps.count))))
+    number.equals(first.value().plus(interval.value().times(ratio.whole(steps.count))))
   }
 }
 
-proof fn Grid.has_by_counting(self, size: Fraction) {
-  claim counts_to(@first, @interval, size) == (@has(size) and at_most(@first, size))
+proof fn Grid.has_by_counting(self, number: Fraction) {
+  claim counts_to(@first, @interval, number) == (@has(number) and at_most(@first, number))
 
   @index_of_point(@first, 0)
-  @keeps_order(@first, 0, size)
+  @keeps_order(@first, 0, number)
   prove every steps: Steps {
-    if size.equals(@point(steps.count)) { @has(size) and at_most(@first, size) }
+    if number.equals(@point(steps.count)) { @has(number) and at_most(@first, number) }
   } by {
-    @index_of_point(size, steps.count)
+    @index_of_point(number, steps.count)
   }
 
-  if @has(size) and at_most(@first, size) { @counted(size, Steps { count: @index_of(size) }) }
+  if @has(number) and at_most(@first, number) {
+    @counted(number, Steps { count: @index_of(number) })
+  }
 }
 
-proof fn Grid.counted(self, size: Fraction, steps: Steps) {
-  require size.equals(@point(steps.count))
-  claim counts_to(@first, @interval, size)
+proof fn Grid.counted(self, number: Fraction, steps: Steps) {
+  require number.equals(@point(steps.count))
+  claim counts_to(@first, @interval, number)
 }
 
 // Returns none unless counting up from `first` by `interval` lands on `last`.
@@ -139,20 +141,20 @@ pub fn Run.of(first: Fraction, last: Fraction, interval: Fraction) -> Run? {
     run.grid.first == first and run.grid.interval == interval and run.last == last
   }
 
-  // Every valid range is accepted, and offers just the sizes that are counted on the way.
+  // Every valid range is accepted, and offers just the numbers that are counted on the way.
   claim (result is not none) == (interval.value().top > 0 and counts_to(first, interval, last))
   claim if result is some(run) {
-    every size: Fraction {
-      run.offers(size) == (counts_to(first, interval, size) and at_most(size, last))
+    every number: Fraction {
+      run.offers(number) == (counts_to(first, interval, number) and at_most(number, last))
     }
   }
 
   if not interval.is_positive() { return none }
   grid = Grid { first, interval }
-  prove every size: Fraction {
-    counts_to(first, interval, size) == (grid.has(size) and at_most(first, size))
+  prove every number: Fraction {
+    counts_to(first, interval, number) == (grid.has(number) and at_most(first, number))
   } by {
-    grid.has_by_counting(size)
+    grid.has_by_counting(number)
   }
 
   landing = grid.at_or_below(last)
@@ -160,20 +162,20 @@ pub fn Run.of(first: Fraction, last: Fraction, interval: Fraction) -> Run? {
   if last.is_below(first) or landing != last { none } else { Run { grid, last } }
 }
 
-pub fn Run.only(size: Fraction) -> Run {
-  claim every other: Fraction { result.offers(other) == (other == size) } by {
-    fraction.equal_by_value(other, size)
+pub fn Run.only(number: Fraction) -> Run {
+  claim every other: Fraction { result.offers(other) == (other == number) } by {
+    fraction.equal_by_value(other, number)
   }
 
-  grid = Grid { first: size, interval: Fraction(1) }
-  proof grid.index_of_point(size, 0)
-  Run { grid, last: size }
+  grid = Grid { first: number, interval: Fraction(1) }
+  proof grid.index_of_point(number, 0)
+  Run { grid, last: number }
 }
 
 pub fn Run.first(self) -> Fraction {
   claim @offers(result)
-  claim every size: Fraction {
-    if @offers(size) { at_most(result, size) }
+  claim every number: Fraction {
+    if @offers(number) { at_most(result, number) }
   }
 
   proof @grid.index_of_point(@grid.first, 0)
@@ -182,8 +184,10 @@ pub fn Run.first(self) -> Fraction {
 
 pub fn Run.at_or_below(self, exact: Fraction) -> Fraction? {
   claim if result is some(found) { @offers(found) and at_most(found, exact) }
-  claim every size: Fraction {
-    if @offers(size) and at_most(size, exact) { result is some(found) and at_most(size, found) }
+  claim every number: Fraction {
+    if @offers(number) and at_most(number, exact) {
+      result is some(found) and at_most(number, found)
+    }
   }
 
   proof @grid.index_of_point(@grid.first, 0)
@@ -193,8 +197,10 @@ pub fn Run.at_or_below(self, exact: Fraction) -> Fraction? {
 
 pub fn Run.at_or_above(self, exact: Fraction) -> Fraction? {
   claim if result is some(found) { @offers(found) and at_most(exact, found) }
-  claim every size: Fraction {
-    if @offers(size) and at_most(exact, size) { result is some(found) and at_most(found, size) }
+  claim every number: Fraction {
+    if @offers(number) and at_most(exact, number) {
+      result is some(found) and at_most(found, number)
+    }
   }
 
   proof @grid.index_of_point(@grid.first, 0)
@@ -202,18 +208,18 @@ pub fn Run.at_or_above(self, exact: Fraction) -> Fraction? {
   if exact.is_at_most(@grid.first) { @grid.first } else { @grid.at_or_above(exact) }
 }
 
-pub fn Run.has(self, size: Fraction) -> Bool {
-  claim result == @offers(size)
+pub fn Run.has(self, number: Fraction) -> Bool {
+  claim result == @offers(number)
 
-  below = @at_or_below(size) else return false
-  proof fraction.equal_by_value(below, size)
-  below == size
+  below = @at_or_below(number) else return false
+  proof fraction.equal_by_value(below, number)
+  below == number
 }
 
-// Whether the run has a size that's above `low` and below `high`.
+// Whether the run has a number that's above `low` and below `high`.
 pub fn Run.has_between(self, low: Fraction, high: Fraction) -> Bool {
-  claim result == any size: Fraction {
-    @offers(size) and not at_most(size, low) and not at_most(high, size)
+  claim result == any number: Fraction {
+    @offers(number) and not at_most(number, low) and not at_most(high, number)
   }
 
   proof @grid.index_of_point(@grid.first, 0)

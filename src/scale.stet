@@ -1,10 +1,10 @@
 // A sizing scale, which ties size numbers to the lengths of feet.
 import unicode
+import ./choices { Choices, Fit, named_choices }
 import ./fittings { Fittings }
 import ./fraction { Fraction, at_most }
 import ./length { Length, tolerance_mm }
 import ./ratio { Ratio }
-import ./sizes { Fit, Sizes, named_sizes }
 import ./widths { Band, Girth, Width }
 
 part proofs/scale
@@ -15,7 +15,7 @@ pub data Scale {
   start_last: Length,  // The length of the last at `start_size`.
   step: Length,        // How much longer the last is for each whole size.
   toe_room: Length,    // How much longer the last is than the foot.
-  sizes: Sizes,
+  sizes: Choices,
   bands: List<Band>,
   fittings: Fittings? = none,  // These are for the sizes that no band covers.
 } where step.mm.is_positive()
@@ -51,7 +51,7 @@ spec fn Scale.fits_better(self, size: Fraction, other: Fraction, foot: Length) -
 // Whether the fit either names `other`, or is strictly nearer to the foot than `other` is.
 spec fn Scale.names_or_beats(self, fit: Fit, other: Fraction, foot: Length) -> Bool {
   match fit {
-    :size(size) | :too_short(size) | :too_long(size) =>
+    :nearest(size) | :too_low(size) | :too_high(size) =>
       other == size or @fits_better(size, other, foot)
     :tie(smaller, larger) =>
       other == smaller or other == larger or @fits_better(smaller, other, foot)
@@ -116,7 +116,7 @@ pub fn Scale.exact_size(self, foot: Length) -> Fraction {
 // Chooses the size for a foot. These claims measure in millimeters of foot, and not in sizes.
 pub fn Scale.fit(self, foot: Length) -> Fit {
   claim match result {
-    :size(size) | :too_short(size) | :too_long(size) => @sizes.offers(size)
+    :nearest(size) | :too_low(size) | :too_high(size) => @sizes.offers(size)
     :tie(smaller, larger) => @sizes.offers(smaller) and @sizes.offers(larger)
   }
 
@@ -130,24 +130,24 @@ pub fn Scale.fit(self, foot: Length) -> Fit {
 
   // The foot that a size is made for gets that size, and is never refused or called a tie.
   claim every size: Fraction {
-    if @sizes.offers(size) and foot.mm.equals(@foot_mm(size.value())) { result == :size(size) }
+    if @sizes.offers(size) and foot.mm.equals(@foot_mm(size.value())) { result == :nearest(size) }
   }
 
   // A foot past an end of the scale gets the end size just when that size reaches it.
-  claim if result is :size(size) {
+  claim if result is :nearest(size) {
     if @is_below_every_size(foot) or @is_above_every_size(foot) { @reaches(size, foot) }
   }
 
-  claim if result is :too_short(smallest) {
+  claim if result is :too_low(smallest) {
     @is_below_every_size(foot) and not @reaches(smallest, foot)
   }
 
-  claim if result is :too_long(largest) {
+  claim if result is :too_high(largest) {
     @is_above_every_size(foot) and not @reaches(largest, foot)
   }
 
   // A foot that's more than 5 mm outside the scale is never given a size.
-  claim if @is_well_outside(foot) { result is :too_short(_) | :too_long(_) }
+  claim if @is_well_outside(foot) { result is :too_low(_) | :too_high(_) }
 
   exact = @exact_size(foot)
   max_reach = Fraction(tolerance_mm).over(@step.mm)
@@ -168,7 +168,8 @@ pub fn Scale.fit(self, foot: Length) -> Fit {
   proof @ends_in_mm(exact, foot)
   proof {
     match fit {
-      :size(size) | :too_short(size) | :too_long(size) => @reach_in_mm(exact, foot, size, max_reach)
+      :nearest(size) | :too_low(size) | :too_high(size) =>
+        @reach_in_mm(exact, foot, size, max_reach)
       :tie(smaller, larger) => @nearness_in_mm(exact, foot, smaller, larger)
     }
   }
@@ -282,7 +283,9 @@ pub proof fn same_sizes_fit_alike(scale: Scale, rewritten: Scale, foot: Length) 
   prove scale.is_below_every_size(foot) == rewritten.is_below_every_size(foot)
   prove scale.is_above_every_size(foot) == rewritten.is_above_every_size(foot)
   prove every a: Fit, b: Fit {
-    if scale.is_nearest(a, foot) and scale.is_nearest(b, foot) { named_sizes(a) == named_sizes(b) }
+    if scale.is_nearest(a, foot) and scale.is_nearest(b, foot) {
+      named_choices(a) == named_choices(b)
+    }
   } by {
     scale.nearest_is_unique(a, b, foot)
   }
@@ -310,7 +313,7 @@ pub proof fn conversion_finds_a_twin(source: Scale, size: Fraction, target: Scal
   require target.sizes.offers(twin)
   require target.foot_mm(twin.value()).equals(source.foot_mm(size.value()))
   claim if source.foot_for(size) returns foot {
-    if target.fit(foot) returns fit { fit == :size(twin) }
+    if target.fit(foot) returns fit { fit == :nearest(twin) }
   }
 
   ratio.equality_chains(

@@ -12,13 +12,13 @@ fn english() -> Scale {
     start_last: inches(26, 3),
     step: inches(1, 3),
     toe_room: inches(2, 3),
-    sizes: Sizes { runs: [run(Fraction(1), Fraction(15), Fraction(1, 2))] },
+    sizes: Choices { runs: [run(Fraction(1), Fraction(15), Fraction(1, 2))] },
     bands: [],
   }
 }
 
 expect english().foot_for(Fraction(8)) == inches(31, 3)
-expect english().fit(inches(31, 3)) == :size(Fraction(8))
+expect english().fit(inches(31, 3)) == :nearest(Fraction(8))
 expect english().fit(inches(125, 12)) == :tie(Fraction(8), Fraction(17, 2))
 
 test "a tie is still exact when the foot is measured in another unit" {
@@ -36,8 +36,8 @@ test "matches the published formula, both ways" (hundredths: u16) {
 test "the end sizes reach a twelfth of an inch outward, and no further" {
   hair = Fraction(1, Int.max_value())
   (shortest, longest) = (inches(95, 12), inches(153, 12))
-  expect english().fit(shortest) == :size(Fraction(1))
-  expect english().fit(Length { mm: shortest.mm.minus(hair) }) == :too_short(Fraction(1))
-  expect english().fit(longest) == :size(Fraction(15))
-  expect english().fit(Length { mm: longest.mm.plus(hair) }) == :too_long(Fraction(15))
+  expect english().fit(shortest) == :nearest(Fraction(1))
+  expect english().fit(Length { mm: shortest.mm.minus(hair) }) == :too_low(Fraction(1))
+  expect english().fit(longest) == :nearest(Fraction(15))
+  expect english().fit(Length { mm: longest.mm.plus(hair) }) == :too_high(Fraction(15))
 }

@@ -1,5 +1,6 @@
 // Assembles the scales from the sections of the user's file. README.md describes its layout, and
 // the modules in scale_file/ read what's in a line.
+import ./choices { Choices }
 import ./fittings { Fittings }
 import ./fraction { Fraction }
 import ./length { Unit, Written }
@@ -9,11 +10,10 @@ import ./scale_file/chart
 import ./scale_file/keys { Key }
 import ./scale_file/values { part_count, read_length, read_sizes, read_start, read_step }
 import ./sections { Entry, Mistake, Section, mistake }
-import ./sizes { Sizes }
 import ./widths { Band }
 
 // Girths grow with the size, so they're above 0 in every size if they are in the smallest.
-fn check_girths(row: Entry, graded: Fittings, offered: Sizes) {
+fn check_girths(row: Entry, graded: Fittings, offered: Choices) {
   claim succeeds == every size: Fraction {
     if offered.offers(size) { graded.are_above_0(size) }
   }
@@ -31,7 +31,7 @@ fn check_girths(row: Entry, graded: Fittings, offered: Sizes) {
 }
 
 // A scale has one `fittings` line and one `girth step` line, or neither.
-fn read_section_fittings(section: Section, unit: Unit, offered: Sizes) -> Fittings? {
+fn read_section_fittings(section: Section, unit: Unit, offered: Choices) -> Fittings? {
   claim if succeeds { are_fittings_read(section, result) }
 
   rows = section.entries.filter(entry => Key.fittings.matches(entry))

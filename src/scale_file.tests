@@ -31,7 +31,7 @@ test "every part of a scale is read" {
     start_last: mm(635, 3),
     step: mm(127, 15),
     toe_room: mm(15),
-    sizes: Sizes { runs },
+    sizes: Choices { runs },
     bands: [
       band(Fraction(2286, 10), Fraction(2413, 10), "F"),
       band(Fraction(250), Fraction(260), "extra wide"),

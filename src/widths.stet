@@ -1,4 +1,5 @@
-// Turns a size and a girth into a width label, but only where the table says so.
+// The rows of a width table, which give a size's label for a girth, or its girth for a label, but
+// only where they say so.
 import ./fraction { Fraction, at_most }
 import ./length { Length }
 

@@ -47,8 +47,8 @@ proof fn Fittings.misfit_in_size(
   require exact.equals(girth.mm.value().minus(@growth_mm(size)))
   claim @girth_mm(base, size).at_most(girth.mm.value()) == at_most(base, exact)
   claim girth.mm.value().at_most(@girth_mm(base, size)) == at_most(exact, base)
-  claim @misfit(base, size, girth).equals(sizes.distance(exact, base))
-  claim @is_within_5_mm(base, size, girth) == sizes.distance(exact, base).at_most(ratio.whole(5))
+  claim @misfit(base, size, girth).equals(choices.distance(exact, base))
+  claim @is_within_5_mm(base, size, girth) == choices.distance(exact, base).at_most(ratio.whole(5))
 
   ratio.moved_shift(exact.value(), girth.mm.value(), base.value(), @growth_mm(size))
   ratio.stretch_gap(
@@ -61,7 +61,7 @@ proof fn Fittings.misfit_in_size(
   ratio.same_order(
     @misfit(base, size, girth),
     ratio.whole(5),
-    sizes.distance(exact, base),
+    choices.distance(exact, base),
     ratio.whole(5),
   )
 }
@@ -76,17 +76,17 @@ proof fn Fittings.nearness_in_size(
 ) {
   require exact.equals(girth.mm.value().minus(@growth_mm(size)))
   claim @misfit(a, size, girth).at_most(@misfit(b, size, girth))
-    == sizes.distance(exact, a).at_most(sizes.distance(exact, b))
+    == choices.distance(exact, a).at_most(choices.distance(exact, b))
   claim @misfit(b, size, girth).at_most(@misfit(a, size, girth))
-    == sizes.distance(exact, b).at_most(sizes.distance(exact, a))
+    == choices.distance(exact, b).at_most(choices.distance(exact, a))
 
   @misfit_in_size(size, girth, exact, a)
   @misfit_in_size(size, girth, exact, b)
   ratio.same_order(
     @misfit(a, size, girth),
     @misfit(b, size, girth),
-    sizes.distance(exact, a),
-    sizes.distance(exact, b),
+    choices.distance(exact, a),
+    choices.distance(exact, b),
   )
 }
 
@@ -95,7 +95,7 @@ proof fn Fittings.reach_in_size(
   size: Fraction,
   girth: Length,
   exact: Fraction,
-  bases: Sizes,
+  bases: Choices,
   tolerance: Fraction,
   end: Fraction,
 ) {
@@ -103,14 +103,14 @@ proof fn Fittings.reach_in_size(
   require every base: Fraction { bases.offers(base) == @labels.has(base) }
   claim @reaches(end, size, girth) == bases.is_in_reach(end, exact, tolerance)
 
-  overhang = sizes.distance(exact, end)
+  overhang = choices.distance(exact, end)
   twice = @misfit(end, size, girth).times(ratio.whole(2))
   @misfit_in_size(size, girth, exact, end)
   ratio.same_order(overhang, tolerance.value(), overhang, ratio.whole(5))
   prove every other: Fraction {
-    twice.at_most(sizes.distance(end, other)) == sizes.is_within_half(exact, end, other)
+    twice.at_most(choices.distance(end, other)) == choices.is_within_half(exact, end, other)
   } by {
-    gap = sizes.distance(end, other)
+    gap = choices.distance(end, other)
     ratio.same_order(twice, gap, overhang.times(ratio.whole(2)), gap)
   }
 }
@@ -120,25 +120,25 @@ proof fn Fittings.fit_in_size(
   size: Fraction,
   girth: Length,
   exact: Fraction,
-  bases: Sizes,
+  bases: Choices,
   tolerance: Fraction,
   fit: Fit,
 ) {
-  (low, high) = (sizes.named_sizes(fit).0, sizes.named_sizes(fit).1)
+  (low, high) = (choices.named_choices(fit).0, choices.named_choices(fit).1)
 
   require exact.equals(girth.mm.value().minus(@growth_mm(size))), tolerance.equals(ratio.whole(5))
   require every base: Fraction { bases.offers(base) == @labels.has(base) }
   require every other: Fraction {
-    if bases.offers(other) { sizes.names_or_beats(fit, exact, other) }
+    if bases.offers(other) { choices.names_or_beats(fit, exact, other) }
   }
 
   claim @beats_the_rest(low, high, size, girth)
   claim @is_below_all(size, girth) == bases.are_all_above(exact)
   claim @is_above_all(size, girth) == bases.are_all_below(exact)
   claim @reaches(low, size, girth) == bases.is_in_reach(low, exact, tolerance)
-  claim @is_within_5_mm(low, size, girth) == sizes.distance(exact, low).at_most(ratio.whole(5))
+  claim @is_within_5_mm(low, size, girth) == choices.distance(exact, low).at_most(ratio.whole(5))
   claim @misfit(low, size, girth).equals(@misfit(high, size, girth))
-    == sizes.distance(exact, low).equals(sizes.distance(exact, high))
+    == choices.distance(exact, low).equals(choices.distance(exact, high))
 
   @reach_in_size(size, girth, exact, bases, tolerance, low)
   @misfit_in_size(size, girth, exact, low)

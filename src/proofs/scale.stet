@@ -50,7 +50,7 @@ proof fn Scale.gap_in_mm(self, a: Ratio, b: Ratio) {
 }
 
 spec fn Scale.is_nearest(self, fit: Fit, foot: Length) -> Bool {
-  (low, high) = named_sizes(fit)
+  (low, high) = named_choices(fit)
   @sizes.offers(low)
     and @sizes.offers(high)
     and (if fit is :tie(_, _) {
@@ -63,11 +63,13 @@ spec fn Scale.is_nearest(self, fit: Fit, foot: Length) -> Bool {
 
 proof fn Scale.nearest_is_unique(self, a: Fit, b: Fit, foot: Length) {
   require @is_nearest(a, foot), @is_nearest(b, foot)
-  claim named_sizes(a) == named_sizes(b)
+  claim named_choices(a) == named_choices(b)
 
-  prove @names_or_beats(a, named_sizes(b).0, foot) and @names_or_beats(a, named_sizes(b).1, foot)
-  prove @names_or_beats(b, named_sizes(a).0, foot) and @names_or_beats(b, named_sizes(a).1, foot)
-  prove named_sizes(a).0 == named_sizes(b).0
+  prove @names_or_beats(a, named_choices(b).0, foot)
+    and @names_or_beats(a, named_choices(b).1, foot)
+  prove @names_or_beats(b, named_choices(a).0, foot)
+    and @names_or_beats(b, named_choices(a).1, foot)
+  prove named_choices(a).0 == named_choices(b).0
 }
 
 // A foot is more than 5 mm below every size just when it's that far below the smallest.
@@ -138,11 +140,11 @@ proof fn Scale.order_in_mm(self, exact: Fraction, foot: Length, size: Ratio) {
 proof fn Scale.nearness_in_mm(self, exact: Fraction, foot: Length, a: Fraction, b: Fraction) {
   require foot.mm.equals(@foot_mm(exact.value()))
   claim @misfit(a, foot).at_most(@misfit(b, foot))
-    == sizes.distance(exact, a).at_most(sizes.distance(exact, b))
+    == choices.distance(exact, a).at_most(choices.distance(exact, b))
   claim @misfit(b, foot).at_most(@misfit(a, foot))
-    == sizes.distance(exact, b).at_most(sizes.distance(exact, a))
+    == choices.distance(exact, b).at_most(choices.distance(exact, a))
 
-  (to_a, to_b, step) = (sizes.distance(exact, a), sizes.distance(exact, b), @step.mm.value())
+  (to_a, to_b, step) = (choices.distance(exact, a), choices.distance(exact, b), @step.mm.value())
   @order_in_mm(exact, foot, a.value())
   @order_in_mm(exact, foot, b.value())
   ratio.same_order(@misfit(a, foot), @misfit(b, foot), to_a.times(step), to_b.times(step))
@@ -150,11 +152,11 @@ proof fn Scale.nearness_in_mm(self, exact: Fraction, foot: Length, a: Fraction, 
 }
 
 proof fn Scale.beats_in_mm(self, exact: Fraction, foot: Length, fit: Fit, other: Fraction) {
-  require foot.mm.equals(@foot_mm(exact.value())), sizes.names_or_beats(fit, exact, other)
+  require foot.mm.equals(@foot_mm(exact.value())), choices.names_or_beats(fit, exact, other)
   claim @names_or_beats(fit, other, foot)
 
   match fit {
-    :size(size) | :too_short(size) | :too_long(size) => {
+    :nearest(size) | :too_low(size) | :too_high(size) => {
       fraction.equal_by_value(other, size)
       @nearness_in_mm(exact, foot, size, other)
     }
@@ -179,9 +181,9 @@ proof fn Scale.ends_in_mm(self, exact: Fraction, foot: Length) {
 proof fn Scale.half_gap_in_mm(self, exact: Fraction, foot: Length, end: Fraction, other: Fraction) {
   require foot.mm.equals(@foot_mm(exact.value()))
   claim @misfit(end, foot).times(ratio.whole(2)).at_most(@gap(end, other))
-    == sizes.is_within_half(exact, end, other)
+    == choices.is_within_half(exact, end, other)
 
-  (overhang, gap) = (sizes.distance(exact, end), sizes.distance(end, other))
+  (overhang, gap) = (choices.distance(exact, end), choices.distance(end, other))
   (step, two) = (@step.mm.value(), ratio.whole(2))
   twice = @misfit(end, foot).times(two)
 
@@ -210,7 +212,7 @@ proof fn Scale.reach_in_mm(
   require max_reach.equals(ratio.whole(5).over(@step.mm.value()))
   claim @reaches(end, foot) == @sizes.is_in_reach(end, exact, max_reach)
 
-  (overhang, limit, step) = (sizes.distance(exact, end), max_reach.value(), @step.mm.value())
+  (overhang, limit, step) = (choices.distance(exact, end), max_reach.value(), @step.mm.value())
   prove @is_within_5_mm(end, foot) == overhang.at_most(limit) by {
     @order_in_mm(exact, foot, end.value())
     ratio.undo_quotient(limit, ratio.whole(5), step)
@@ -220,7 +222,7 @@ proof fn Scale.reach_in_mm(
 
   prove every other: Fraction {
     @misfit(end, foot).times(ratio.whole(2)).at_most(@gap(end, other))
-      == sizes.is_within_half(exact, end, other)
+      == choices.is_within_half(exact, end, other)
   } by {
     @half_gap_in_mm(exact, foot, end, other)
   }

@@ -1,10 +1,10 @@
 // Reads the values in a scale's lines: numbers, lengths, ranges and lists of sizes.
+import ../choices { Choices }
 import ../fraction { Fraction }
 import ../length { Length, Unit, Written }
 import ../numbers
 import ../runs { Run }
 import ../sections { Entry, mistake }
-import ../sizes { Sizes }
 import ../widths { Span }
 
 pub fn read_number(entry: Entry, text: Str) -> Fraction {
@@ -72,8 +72,8 @@ fn read_run(entry: Entry, text: Str) -> Run {
 
 pub spec fn part_count(entry: Entry) -> Int { entry.value.text_parts(";").size }
 
-pub fn read_sizes(entry: Entry) -> Sizes {
+pub fn read_sizes(entry: Entry) -> Choices {
   claim if succeeds { result.runs.size == part_count(entry) }
 
-  Sizes { runs: entry.value.split_text(";").map(text => read_run(entry, text)) }
+  Choices { runs: entry.value.split_text(";").map(text => read_run(entry, text)) }
 }

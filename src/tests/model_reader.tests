@@ -3,12 +3,12 @@
 // number by its shape.
 import big { Integer }
 import unicode
+import ../choices { Choices }
 import ../fittings { Fittings }
 import ../fraction { Fraction }
 import ../length { Length }
 import ../runs { Run }
 import ../scale { Scale }
-import ../sizes { Sizes }
 import ../widths { Band, Span }
 
 // The scales only count if there are no bad lines.
@@ -247,7 +247,7 @@ fn Reading.add_scale(edit self, block: Block) {
   if @bad_lines.is_empty()
       and (size, last, step, room, runs)
         is (some(start_size), some(start_last), some(growth), some(toe_room), some(all)) {
-    sizes = Sizes { runs: all }
+    sizes = Choices { runs: all }
     @scales.push(Scale {
       name: block.name,
       start_size,

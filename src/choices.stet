@@ -1,34 +1,35 @@
-// The sizes that a scale offers, and the choice of the nearest. This works on size numbers alone.
+// Finds the nearest of some numbers that are on offer. They may be a scale's sizes or its fittings'
+// girths, so nothing here has a unit.
 import ./fraction { Fraction, at_most }
 import ./ratio { Ratio }
 import ./runs { Run }
 
 pub type Fit =
-  | size(Fraction)
+  | nearest(Fraction)
   | tie(smaller: Fraction, larger: Fraction)
-  | too_short(smallest: Fraction)
-  | too_long(largest: Fraction)
+  | too_low(smallest: Fraction)
+  | too_high(largest: Fraction)
 
-// All the sizes of some runs, which may be in any order, and may overlap.
-pub data Sizes { runs: List<Run> } where runs.size > 0
+// All the numbers of some runs, which may be in any order, and may overlap.
+pub data Choices { runs: List<Run> } where runs.size > 0
 
-pub spec fn Sizes.offers(self, size: Fraction) -> Bool {
-  any run in @runs { run.offers(size) }
+pub spec fn Choices.offers(self, choice: Fraction) -> Bool {
+  any run in @runs { run.offers(choice) }
 }
 
 pub spec fn distance(a: Fraction, b: Fraction) -> Ratio { a.value().distance(b.value()) }
 
-// Whether `size` is strictly nearer to `exact` than `other` is.
-spec fn is_nearer(exact: Fraction, size: Fraction, other: Fraction) -> Bool {
-  not distance(exact, other).at_most(distance(exact, size))
+// Whether `choice` is strictly nearer to `exact` than `other` is.
+spec fn is_nearer(exact: Fraction, choice: Fraction, other: Fraction) -> Bool {
+  not distance(exact, other).at_most(distance(exact, choice))
 }
 
 spec fn is_same(a: Fraction, b: Fraction) -> Bool { at_most(a, b) and at_most(b, a) }
 
-// The smaller and the larger size that a fit names, which are the same unless it's a tie.
-pub spec fn named_sizes(fit: Fit) -> (Fraction, Fraction) {
+// The smaller and the larger choice that a fit names, which are the same unless it's a tie.
+pub spec fn named_choices(fit: Fit) -> (Fraction, Fraction) {
   match fit {
-    :size(size) | :too_short(size) | :too_long(size) => (size, size)
+    :nearest(choice) | :too_low(choice) | :too_high(choice) => (choice, choice)
     :tie(smaller, larger) => (smaller, larger)
   }
 }
@@ -36,15 +37,16 @@ pub spec fn named_sizes(fit: Fit) -> (Fraction, Fraction) {
 // Whether the fit either names `other`, or is strictly nearer to `exact` than `other` is.
 pub spec fn names_or_beats(fit: Fit, exact: Fraction, other: Fraction) -> Bool {
   match fit {
-    :size(size) | :too_short(size) | :too_long(size) =>
-      is_same(other, size) or is_nearer(exact, size, other)
+    :nearest(choice) | :too_low(choice) | :too_high(choice) =>
+      is_same(other, choice) or is_nearer(exact, choice, other)
     :tie(smaller, larger) =>
       is_same(other, smaller) or is_same(other, larger) or is_nearer(exact, smaller, other)
   }
 }
 
-// Whether `exact` is at most `max_reach` from `end`, and at most half as far as any other size is.
-pub spec fn Sizes.is_in_reach(self, end: Fraction, exact: Fraction, max_reach: Fraction) -> Bool {
+// Whether `exact` is at most `max_reach` from `end`, and at most half as far as any other choice
+// is.
+pub spec fn Choices.is_in_reach(self, end: Fraction, exact: Fraction, max_reach: Fraction) -> Bool {
   distance(exact, end).at_most(max_reach.value()) and every other: Fraction {
     if @offers(other) and other != end { is_within_half(exact, end, other) }
   }
@@ -54,23 +56,23 @@ pub spec fn is_within_half(exact: Fraction, end: Fraction, other: Fraction) -> B
   distance(exact, end).times(ratio.whole(2)).at_most(distance(end, other))
 }
 
-pub spec fn Sizes.are_all_above(self, exact: Fraction) -> Bool {
-  every size: Fraction {
-    if @offers(size) { not at_most(size, exact) }
+pub spec fn Choices.are_all_above(self, exact: Fraction) -> Bool {
+  every choice: Fraction {
+    if @offers(choice) { not at_most(choice, exact) }
   }
 }
 
-pub spec fn Sizes.are_all_below(self, exact: Fraction) -> Bool {
-  every size: Fraction {
-    if @offers(size) { not at_most(exact, size) }
+pub spec fn Choices.are_all_below(self, exact: Fraction) -> Bool {
+  every choice: Fraction {
+    if @offers(choice) { not at_most(exact, choice) }
   }
 }
 
-// On one side of `exact`, a size that's further out is further away.
-proof fn further_out(exact: Fraction, size: Fraction, other: Fraction) {
-  about is_nearer(exact, size, other)
-  claim if at_most(size, exact) and not at_most(size, other) { is_nearer(exact, size, other) }
-  claim if at_most(exact, size) and not at_most(other, size) { is_nearer(exact, size, other) }
+// On one side of `exact`, a choice that's further out is further away.
+proof fn further_out(exact: Fraction, choice: Fraction, other: Fraction) {
+  about is_nearer(exact, choice, other)
+  claim if at_most(choice, exact) and not at_most(choice, other) { is_nearer(exact, choice, other) }
+  claim if at_most(exact, choice) and not at_most(other, choice) { is_nearer(exact, choice, other) }
 }
 
 proof fn same_distance(exact: Fraction, a: Fraction, b: Fraction) {
@@ -78,7 +80,7 @@ proof fn same_distance(exact: Fraction, a: Fraction, b: Fraction) {
   claim distance(exact, a).equals(distance(exact, b))
 }
 
-// A size that isn't between `below` and `above` is further away than the nearer of those two.
+// A choice that isn't between `below` and `above` is further away than the nearer of those two.
 proof fn outside_neighbors(exact: Fraction, below: Fraction, above: Fraction, other: Fraction) {
   require at_most(below, exact), at_most(exact, above)
   require at_most(other, below) or at_most(above, other)
@@ -116,65 +118,69 @@ proof fn outside_clearance(exact: Fraction, end: Fraction, low: Fraction, high: 
   }
 }
 
-fn Sizes.at_or_below(self, exact: Fraction) -> Fraction? {
+fn Choices.at_or_below(self, exact: Fraction) -> Fraction? {
   claim if result is some(found) { @offers(found) and at_most(found, exact) }
-  claim every size: Fraction {
-    if @offers(size) and at_most(size, exact) { result is some(found) and at_most(size, found) }
+  claim every choice: Fraction {
+    if @offers(choice) and at_most(choice, exact) {
+      result is some(found) and at_most(choice, found)
+    }
   }
 
   var best: Fraction? = none
   for at, run in @runs {
     invariant every done in @runs[..at] {
-      every size: Fraction {
-        if done.offers(size) and at_most(size, exact) {
-          best is some(found) and at_most(size, found)
+      every choice: Fraction {
+        if done.offers(choice) and at_most(choice, exact) {
+          best is some(found) and at_most(choice, found)
         }
       }
     }
 
-    size = run.at_or_below(exact) else continue
-    if best is some(found) and size.is_at_most(found) { continue }
-    best = size
+    choice = run.at_or_below(exact) else continue
+    if best is some(found) and choice.is_at_most(found) { continue }
+    best = choice
   }
 
   best
 }
 
-fn Sizes.at_or_above(self, exact: Fraction) -> Fraction? {
+fn Choices.at_or_above(self, exact: Fraction) -> Fraction? {
   claim if result is some(found) { @offers(found) and at_most(exact, found) }
-  claim every size: Fraction {
-    if @offers(size) and at_most(exact, size) { result is some(found) and at_most(found, size) }
+  claim every choice: Fraction {
+    if @offers(choice) and at_most(exact, choice) {
+      result is some(found) and at_most(found, choice)
+    }
   }
 
   var best: Fraction? = none
   for at, run in @runs {
     invariant every done in @runs[..at] {
-      every size: Fraction {
-        if done.offers(size) and at_most(exact, size) {
-          best is some(found) and at_most(found, size)
+      every choice: Fraction {
+        if done.offers(choice) and at_most(exact, choice) {
+          best is some(found) and at_most(found, choice)
         }
       }
     }
 
-    size = run.at_or_above(exact) else continue
-    if best is some(found) and found.is_at_most(size) { continue }
-    best = size
+    choice = run.at_or_above(exact) else continue
+    if best is some(found) and found.is_at_most(choice) { continue }
+    best = choice
   }
 
   best
 }
 
-pub fn Sizes.smallest(self) -> Fraction {
+pub fn Choices.smallest(self) -> Fraction {
   claim @offers(result)
-  claim every size: Fraction {
-    if @offers(size) { at_most(result, size) }
+  claim every choice: Fraction {
+    if @offers(choice) { at_most(result, choice) }
   }
 
   var smallest = @runs[0].first()
   for at, run in @runs {
     invariant @offers(smallest) and every done in @runs[..at] {
-      every size: Fraction {
-        if done.offers(size) { at_most(smallest, size) }
+      every choice: Fraction {
+        if done.offers(choice) { at_most(smallest, choice) }
       }
     }
 
@@ -184,22 +190,23 @@ pub fn Sizes.smallest(self) -> Fraction {
   smallest
 }
 
-pub fn Sizes.has(self, size: Fraction) -> Bool {
-  claim result == @offers(size)
+pub fn Choices.has(self, choice: Fraction) -> Bool {
+  claim result == @offers(choice)
 
-  @runs.any(run => run.has(size))
+  @runs.any(run => run.has(choice))
 }
 
-fn Sizes.has_between(self, low: Fraction, high: Fraction) -> Bool {
-  claim result == any size: Fraction {
-    @offers(size) and not at_most(size, low) and not at_most(high, size)
+fn Choices.has_between(self, low: Fraction, high: Fraction) -> Bool {
+  claim result == any choice: Fraction {
+    @offers(choice) and not at_most(choice, low) and not at_most(high, choice)
   }
 
   @runs.any(run => run.has_between(low, high))
 }
 
-// An end reaches half as far as its neighbor is, so no size may be nearer than twice the overhang.
-fn Sizes.reaches(self, end: Fraction, exact: Fraction, max_reach: Fraction) -> Bool {
+// An end reaches half as far as its neighbor is, so no choice may be nearer than twice the
+// overhang.
+fn Choices.reaches(self, end: Fraction, exact: Fraction, max_reach: Fraction) -> Bool {
   claim result == @is_in_reach(end, exact, max_reach)
 
   overhang = exact.distance(end)
@@ -217,26 +224,26 @@ fn nearer(exact: Fraction, below: Fraction, above: Fraction) -> Fit {
   proved require at_most(below, exact) and at_most(exact, above)
   claim result
     == if at_most(above, below) or is_nearer(exact, below, above) {
-      Fit.size(below)
+      Fit.nearest(below)
     } else if is_nearer(exact, above, below) {
-      Fit.size(above)
+      Fit.nearest(above)
     } else {
       Fit.tie(below, above)
     }
 
-  if above.is_at_most(below) { return :size(below) }
+  if above.is_at_most(below) { return :nearest(below) }
   down = exact.minus(below)
   up = above.minus(exact)
   proof ratio.same_order(down.value(), up.value(), distance(exact, below), distance(exact, above))
   order = down.compare(up)
-  if order < 0 { :size(below) } else if order > 0 { :size(above) } else { :tie(below, above) }
+  if order < 0 { :nearest(below) } else if order > 0 { :nearest(above) } else { :tie(below, above) }
 }
 
-// Chooses the size for a foot whose size, with nothing rounded, would be `exact`. The smallest and
-// the largest size reach outward by at most `max_reach` sizes.
-pub fn Sizes.fit(self, exact: Fraction, max_reach: Fraction) -> Fit {
+// Finds the choice that's nearest to `exact`, or two that tie. The smallest and the largest reach
+// outward by at most `max_reach`.
+pub fn Choices.fit(self, exact: Fraction, max_reach: Fraction) -> Fit {
   claim match result {
-    :size(size) | :too_short(size) | :too_long(size) => @offers(size)
+    :nearest(choice) | :too_low(choice) | :too_high(choice) => @offers(choice)
     :tie(smaller, larger) => @offers(smaller) and @offers(larger)
   }
 
@@ -248,16 +255,16 @@ pub fn Sizes.fit(self, exact: Fraction, max_reach: Fraction) -> Fit {
     not at_most(larger, smaller) and distance(exact, smaller).equals(distance(exact, larger))
   }
 
-  claim if @offers(exact) { result == :size(exact) }
+  claim if @offers(exact) { result == :nearest(exact) }
 
-  // A foot past an end of the scale is refused, unless the end size reaches it.
+  // A number that's past an end is refused, unless that end reaches it.
   claim match result {
-    :size(size) => if @are_all_above(exact) or @are_all_below(exact) {
-      @is_in_reach(size, exact, max_reach)
+    :nearest(choice) => if @are_all_above(exact) or @are_all_below(exact) {
+      @is_in_reach(choice, exact, max_reach)
     }
     :tie(smaller, larger) => at_most(smaller, exact) and at_most(exact, larger)
-    :too_short(smallest) => @are_all_above(exact) and not @is_in_reach(smallest, exact, max_reach)
-    :too_long(largest) => @are_all_below(exact) and not @is_in_reach(largest, exact, max_reach)
+    :too_low(smallest) => @are_all_above(exact) and not @is_in_reach(smallest, exact, max_reach)
+    :too_high(largest) => @are_all_below(exact) and not @is_in_reach(largest, exact, max_reach)
   }
 
   match (@at_or_below(exact), @at_or_above(exact)) {
@@ -273,15 +280,15 @@ pub fn Sizes.fit(self, exact: Fraction, max_reach: Fraction) -> Fit {
       fit
     }
     (none, some(smallest)) => if @reaches(smallest, exact, max_reach) {
-      :size(smallest)
+      :nearest(smallest)
     } else {
-      :too_short(smallest)
+      :too_low(smallest)
     }
     (some(largest), none) => if @reaches(largest, exact, max_reach) {
-      :size(largest)
+      :nearest(largest)
     } else {
-      :too_long(largest)
+      :too_high(largest)
     }
-    (none, none) => panic("a scale has at least one size")
+    (none, none) => panic("there's at least one choice")
   }
 }

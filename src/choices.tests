@@ -5,7 +5,7 @@ const far = Fraction(100)  // With this `max_reach`, only its neighbor limits an
 // Half sizes from 3 to 12, and then whole sizes to 15.
 fn fit(exact: Fraction, max_reach: Fraction = far) -> Fit {
   halves = run(Fraction(3), Fraction(12), Fraction(1, 2))
-  Sizes { runs: [halves, run(Fraction(13), Fraction(15))] }.fit(exact, max_reach)
+  Choices { runs: [halves, run(Fraction(13), Fraction(15))] }.fit(exact, max_reach)
 }
 
 expect Run.of(Fraction(3), Fraction(25, 2), Fraction(1)) is none
@@ -15,42 +15,42 @@ expect Run.of(Fraction(3), Fraction(3), Fraction(0)) is none
 test "only the exact midpoint is a tie" {
   hair = Fraction(1, Int.max_value())
   expect fit(Fraction(33, 4)) == :tie(Fraction(8), Fraction(17, 2))
-  expect fit(Fraction(33, 4).minus(hair)) == :size(Fraction(8))
-  expect fit(Fraction(33, 4).plus(hair)) == :size(Fraction(17, 2))
+  expect fit(Fraction(33, 4).minus(hair)) == :nearest(Fraction(8))
+  expect fit(Fraction(33, 4).plus(hair)) == :nearest(Fraction(17, 2))
 }
 
 test "a half size is a size where it's offered, and a tie where it isn't" {
-  expect fit(Fraction(23, 2)) == :size(Fraction(23, 2))
+  expect fit(Fraction(23, 2)) == :nearest(Fraction(23, 2))
   expect fit(Fraction(25, 2)) == :tie(Fraction(12), Fraction(13))
 }
 
 test "an end size reaches half as far as its neighbor is, and no further" {
-  expect fit(Fraction(275, 100)) == :size(Fraction(3))
-  expect fit(Fraction(274, 100)) == :too_short(Fraction(3))
-  expect fit(Fraction(1550, 100)) == :size(Fraction(15))
-  expect fit(Fraction(1551, 100)) == :too_long(Fraction(15))
+  expect fit(Fraction(275, 100)) == :nearest(Fraction(3))
+  expect fit(Fraction(274, 100)) == :too_low(Fraction(3))
+  expect fit(Fraction(1550, 100)) == :nearest(Fraction(15))
+  expect fit(Fraction(1551, 100)) == :too_high(Fraction(15))
 }
 
 test "an end size reaches no further than its limit" {
   limit = Fraction(1, 10)
-  expect fit(Fraction(290, 100), limit) == :size(Fraction(3))
-  expect fit(Fraction(289, 100), limit) == :too_short(Fraction(3))
-  expect fit(Fraction(1510, 100), limit) == :size(Fraction(15))
-  expect fit(Fraction(1511, 100), limit) == :too_long(Fraction(15))
+  expect fit(Fraction(290, 100), limit) == :nearest(Fraction(3))
+  expect fit(Fraction(289, 100), limit) == :too_low(Fraction(3))
+  expect fit(Fraction(1510, 100), limit) == :nearest(Fraction(15))
+  expect fit(Fraction(1511, 100), limit) == :too_high(Fraction(15))
 }
 
 test "a coarse run inside a scale doesn't stretch its ends" {
   halves = run(Fraction(20), Fraction(30), Fraction(1, 2))
-  sizes = Sizes { runs: [halves, run(Fraction(21), Fraction(29), Fraction(8))] }
-  expect sizes.fit(Fraction(17), far) == :too_short(Fraction(20))
-  expect sizes.fit(Fraction(33), far) == :too_long(Fraction(30))
+  sizes = Choices { runs: [halves, run(Fraction(21), Fraction(29), Fraction(8))] }
+  expect sizes.fit(Fraction(17), far) == :too_low(Fraction(20))
+  expect sizes.fit(Fraction(33), far) == :too_high(Fraction(30))
 }
 
 test "a run may have more sizes than could be listed" {
-  sizes = Sizes { runs: [run(Fraction(0), Fraction(Int.max_value()), Fraction(1, 1_000_000))] }
-  expect sizes.fit(Fraction(1, 3), far) == :size(Fraction(333_333, 1_000_000))
-  expect sizes.fit(Fraction(-1, 2_000_000), far) == :size(Fraction(0))
-  expect sizes.fit(Fraction(-1, 1_999_999), far) == :too_short(Fraction(0))
+  sizes = Choices { runs: [run(Fraction(0), Fraction(Int.max_value()), Fraction(1, 1_000_000))] }
+  expect sizes.fit(Fraction(1, 3), far) == :nearest(Fraction(333_333, 1_000_000))
+  expect sizes.fit(Fraction(-1, 2_000_000), far) == :nearest(Fraction(0))
+  expect sizes.fit(Fraction(-1, 1_999_999), far) == :too_low(Fraction(0))
 }
 
 // The model counts in twelfths of a size, and looks at every size on offer.
@@ -77,7 +77,7 @@ test "matches a search of every size" (one: ModelRun, others: List<ModelRun>, ma
     highest = min(highest, largest + (largest - offered[offered.size - 2]) / 2)
   }
 
-  sizes = Sizes { runs }
+  sizes = Choices { runs }
   expect sizes.smallest() == twelfths(smallest)
 
   // No end reaches further than 8 twelfths.
@@ -86,9 +86,9 @@ test "matches a search of every size" (one: ModelRun, others: List<ModelRun>, ma
     nearest = offered.filter(size => (size - exact).abs() == least).sorted().map(twelfths)
     expected: Fit = match nearest {
       [smaller, larger] => :tie(smaller, larger)
-      [size] if exact < lowest => :too_short(size)
-      [size] if exact > highest => :too_long(size)
-      else => :size(nearest[0])
+      [size] if exact < lowest => :too_low(size)
+      [size] if exact > highest => :too_high(size)
+      else => :nearest(nearest[0])
     }
 
     expect sizes.fit(twelfths(exact), twelfths(max_reach)) == expected
