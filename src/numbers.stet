@@ -52,7 +52,10 @@ fn parse_unsigned(text: Str) -> Fraction? {
 // Reads a number such as "8", "8.5", "17/2", "8 1/2" or "8½", which may have a minus sign.
 pub fn parse(text: Str) -> Fraction? {
   var plain: Text = text.trim()
-  for (sign, ratio) in fraction_signs { plain = plain.replace(sign, " {ratio} ") }
+  if not text.is_ascii() {
+    for (sign, ratio) in fraction_signs { plain = plain.replace(sign, " {ratio} ") }
+  }
+
   magnitude = plain.strip_prefix("-") else return parse_unsigned(plain)
   Fraction(0).minus(try parse_unsigned(magnitude))
 }
